@@ -1,0 +1,17 @@
+# Notes
+
+## Open questions
+- The spec doesn't say that a stone leaves wax everywhere it goes. Here a stone can lift its crayon,
+  so that the way from the hack to a line doesn't spoil the picture. Is that what the owner meant?
+- "Unguessable" can't be measured, so rule 3 stands in for it with shares of the wax.
+
+## Rules that must always hold
+1. Every line that I see was really traveled by a stone, and the replay shows that same wax.
+2. A stone changes course only by its curl, a broom that can reach it, or a collision. It never jumps.
+3. I can't tell what the picture is until the final stone. Wax on dry ice is invisible, and before
+   that stone at most a third of the wax shows, and at most a twentieth of the giveaways (a face, or
+   a message's letters).
+4. By the end I see the whole picture, with no stray lines.
+5. The same seed and message always give the same match.
+6. My friend gets the message that I wrote, and can't read it before the flood. A message that can't
+   be drawn is refused, never cut short.
