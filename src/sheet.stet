@@ -1,0 +1,184 @@
+// The sheet of ice, one tick at a time. Orders are the only way to affect it, and they can't move a
+// stone that's in play except through a broom.
+import ./geometry { Heading, Point, direction, distance, full_turn, is_on_rink, point }
+import ./stone { Spin, Stone, Sweep, are_touching, max_sweep }
+
+pub const stone_count = 8
+pub const broom_count = 4
+pub const broom_reach = 10.0
+
+pub const hack = point(2.0, 50.0)
+pub const button = point(190.0, 50.0)
+pub const house_radius = 22.0
+
+pub type StoneId = Int where 0 <= it < stone_count
+
+// A giveaway is a line that would tell a spectator what the picture is.
+pub type Ink = outline | giveaway
+
+pub data Throw { stone: StoneId, heading: Heading, speed: Size, spin: Spin }
+pub data Brushing { stone: StoneId, sweep: Sweep }
+pub data Broom { at: Point, brushing: Brushing? = none }
+
+pub data Orders {
+  brooms: [Broom; broom_count],
+  // The stones that press their crayons to the ice in this tick.
+  crayons: [Ink?; stone_count] = [none; stone_count],
+  throw: Throw? = none,
+  // Takes the resting stones off the ice.
+  collects: Bool = false,
+}
+
+// A stone is none while it's on the bench.
+pub type Stones = [Stone?; stone_count]
+
+// The sweep that a stone gets, from the first broom that's brushing for it and can reach it.
+fn sweep_for(id: StoneId, at: Point, brooms: [Broom; broom_count]) -> Sweep? {
+  claim if result is some(sweep) { is_swept(id, at, brooms, sweep) }
+
+  for broom in brooms {
+    if broom.brushing is some(brushing) and brushing.stone == id {
+      if distance(broom.at, at) <= broom_reach { return brushing.sweep }
+    }
+  }
+
+  none
+}
+
+// Where a stone gets to in this tick, before any collision.
+fn moved(id: StoneId, before: Stone?, orders: Orders) -> Stone? {
+  claim obeys(id, before, result, orders, false)
+
+  stone = before else {
+    throw = try orders.throw
+    if throw.stone != id { return none }
+    return Stone { at: hack, heading: throw.heading, speed: throw.speed, spin: throw.spin }
+  }
+
+  if orders.collects and not stone.is_moving() { return none }
+  stone.glided(sweep_for(id, stone.at, orders.brooms))
+}
+
+// The first stone that this one is running into, or that's running into it.
+fn first_contact(stones: Stones, id: StoneId) -> StoneId? {
+  claim if result is some(other) { touches(stones, id, other) }
+
+  stone = try stones[id]
+  for other_id in 0..stone_count {
+    other = stones[other_id] else continue
+    if other_id != id and are_touching(stone.at, other.at) and stone.is_closing_on(other) {
+      return other_id
+    }
+  }
+
+  none
+}
+
+// Stones collide in pairs. In a pile-up, the others get their turn in the next tick.
+fn partner(stones: Stones, id: StoneId) -> StoneId? {
+  other = try first_contact(stones, id)
+  if first_contact(stones, other) == id { other } else { none }
+}
+
+fn bounced(stones: Stones, id: StoneId) -> Stone? {
+  claim stays_put(stones[id], result)
+  claim identical(result, stones[id]) or is_in_contact(stones, id)
+
+  stone = try stones[id]
+  if partner(stones, id) is some(other_id) and stones[other_id] is some(other) {
+    return stone.knocked_by(other)
+  }
+
+  if stone.is_moving() and not is_on_rink(stone.at) { stone.rebounded() } else { stone }
+}
+
+pub data Snapshot {
+  stones: Stones = [none; stone_count],
+  // What each stone collided with in the tick that led here.
+  knocks: [StoneId?; stone_count] = [none; stone_count],
+  orders: Orders,
+}
+
+pub fn Snapshot.next(self, orders: Orders) -> Snapshot {
+  claim every id in 0..stone_count { is_lawful(self, result, id) }
+  claim identical(result.orders, orders)
+
+  var glided: Stones = [none; stone_count]
+  for id in 0..stone_count {
+    invariant every done in 0..id { obeys(done, @stones[done], glided[done], orders, false) }
+
+    glided[id] = moved(id, @stones[id], orders)
+  }
+
+  var next = Snapshot { orders }
+  for id in 0..stone_count {
+    invariant every done in 0..id { stays_put(glided[done], next.stones[done]) }
+    invariant every done in 0..id {
+      identical(next.stones[done], glided[done]) or is_in_contact(glided, done)
+    }
+
+    next.stones[id] = bounced(glided, id)
+    next.knocks[id] = partner(glided, id)
+  }
+
+  prove every id in 0..stone_count {
+    if is_in_contact(glided, id) { is_in_contact(next.stones, id) }
+  }
+
+  next
+}
+
+pub fn Snapshot.is_still(self) -> Bool { @stones.all(stone => not (stone?.is_moving() else false)) }
+
+// The laws of the game, for one stone over one tick. It enters play only at the hack, and leaves
+// only when it's at rest. In between, it slides one step along the course that its curl and a broom
+// give it, and keeps that course unless it has hit something.
+pub spec fn is_lawful(before: Snapshot, after: Snapshot, id: StoneId) -> Bool {
+  obeys(id, before.stones[id], after.stones[id], after.orders, is_in_contact(after.stones, id))
+}
+
+spec fn obeys(id: StoneId, before: Stone?, after: Stone?, orders: Orders, has_hit: Bool) -> Bool {
+  was = before else return if after is some(thrown) { identical(thrown.at, hack) } else { true }
+  now = after else return was.speed == 0
+  if was.speed == 0 {
+    return identical(now.at, was.at) and (has_hit or now.speed == 0)
+  }
+
+  slides(was, now, 0, has_hit) or any broom in orders.brooms {
+    broom.brushing is some(brushing)
+      and brushing.stone == id
+      and distance(broom.at, was.at) <= broom_reach
+      and slides(was, now, brushing.sweep, has_hit)
+  }
+}
+
+spec fn is_in_contact(stones: Stones, id: StoneId) -> Bool {
+  (stones[id] is some(stone) and not is_on_rink(stone.at))
+    or any other in 0..stone_count { touches(stones, id, other) }
+}
+
+spec fn stays_put(before: Stone?, after: Stone?) -> Bool {
+  was = before else return after is none
+  after is some(now) and identical(now.at, was.at) and now.spin == was.spin
+}
+
+spec fn slides(was: Stone, now: Stone, sweep: Int, has_hit: Bool) -> Bool {
+  course = (was.heading + was.spin.curl + sweep).floor_mod(full_turn)
+  -max_sweep <= sweep <= max_sweep
+    and identical(now.at, was.at + direction(course) * was.pace())
+    and now.spin == was.spin
+    and (has_hit or (now.heading == course and now.speed < was.speed))
+}
+
+spec fn touches(stones: Stones, id: StoneId, other_id: StoneId) -> Bool {
+  other_id != id
+    and stones[id] is some(stone)
+    and stones[other_id] is some(other)
+    and are_touching(stone.at, other.at)
+}
+
+spec fn is_swept(id: StoneId, at: Point, brooms: [Broom; broom_count], sweep: Sweep) -> Bool {
+  any broom in brooms {
+    broom.brushing == Brushing { stone: id, sweep } and distance(broom.at, at) <= broom_reach
+  }
+}
