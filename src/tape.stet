@@ -1,0 +1,55 @@
+// The recording of a match. The show and the replay both play it, and it's the only source of wax.
+import ./geometry { Point }
+import ./sheet { Ink, Orders, Snapshot, StoneId, is_lawful, stone_count }
+
+// The wax that one stone left in one tick.
+pub data Mark { tick: Size, stone: StoneId, from: Point, to: Point, ink: Ink }
+
+pub type Tape { pub readonly snapshots: List<Snapshot>, pub readonly wax: List<Mark> }
+  claim @snapshots.size > 0
+  claim every tick in 1..@snapshots.size {
+    every id in 0..stone_count { is_lawful(@snapshots[tick - 1], @snapshots[tick], id) }
+  }
+  claim every mark in @wax { was_traveled(@snapshots, mark) }
+
+spec fn was_traveled(snapshots: [Snapshot], mark: Mark) -> Bool {
+  1 <= mark.tick < snapshots.size and is_step(snapshots[mark.tick - 1], snapshots[mark.tick], mark)
+}
+
+spec fn is_step(before: Snapshot, after: Snapshot, mark: Mark) -> Bool {
+  before.stones[mark.stone] is some(was)
+    and after.stones[mark.stone] is some(now)
+    and identical(mark.from, was.at)
+    and identical(mark.to, now.at)
+}
+
+// Starts with clean ice, and every stone on the bench.
+pub fn Tape.new(orders: Orders) -> Tape { Tape { snapshots: [Snapshot { orders }], wax: [] } }
+
+pub fn Tape.last_tick(self) -> Size { @snapshots.size - 1 }
+
+pub fn Tape.now(self) -> Snapshot { @snapshots[@last_tick()] }
+
+pub fn Tape.record(edit self, orders: Orders) {
+  before = @now()
+  after = before.next(orders)
+  marks = marks_between(before, after, @snapshots.size)
+  @snapshots.push(after)
+  @wax.append(marks)
+}
+
+fn marks_between(before: Snapshot, after: Snapshot, tick: Size) -> List<Mark> {
+  claim every mark in result { mark.tick == tick and is_step(before, after, mark) }
+
+  var marks = List<Mark>()
+  for stone in 0..stone_count {
+    ink = after.orders.crayons[stone] else continue
+    was = before.stones[stone] else continue
+    now = after.stones[stone] else continue
+    if was.is_moving() {
+      marks.push(Mark { tick, stone, from: was.at, to: now.at, ink })
+    }
+  }
+
+  marks
+}
