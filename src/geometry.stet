@@ -21,6 +21,10 @@ pub fn distance(a: Point, b: Point) -> F64 { (a - b).length() }
 
 pub fn is_on_rink(at: Point) -> Bool { 0.0 < at.x < rink_length and 0.0 < at.y < rink_width }
 
+pub fn distance_to_boards(at: Point) -> F64 {
+  min(min(at.x, rink_length - at.x), min(at.y, rink_width - at.y))
+}
+
 pub fn direction(heading: Heading) -> Point {
   angle = (F64(heading) / 100.0).to_radians()
   point(angle.cos(), angle.sin())

@@ -1,0 +1,135 @@
+// What the stones are really up to. They share one list of strokes, and each takes whichever it can
+// reach. Nothing is planned around collisions: a stone that's knocked off its line puts the rest
+// back on the list, and the stone that it hit gets the speed to draw something else.
+import random { Rng }
+import ./cast { player }
+import ./crew { Crew }
+import ./geometry { Point, distance, distance_to_boards, point }
+import ./picture { Picture, Stroke, length }
+import ./route { Move, Route, sweep_toward }
+import ./sheet { Snapshot, StoneId, button, house_radius, stone_count }
+import ./stone { Stone, radius }
+
+type Errand =
+  // The stone is left to its curl for so many ticks, and then it looks for something to do.
+  | coasting(Size)
+  | drawing(Route)
+  // The stone is heading for a spot where it will clip a resting one.
+  | charging(StoneId, Point)
+
+pub type Conspiracy { undrawn: Picture, errands: List<Errand>, rng: Rng }
+
+// For this many ticks, a throw looks like an honest shot.
+const innocent_ticks = 18
+const thinking_ticks = 6
+const tightest_turn = 4.8
+
+// Strokes near the boards come first, so that they're laid before the water gets there, and the
+// giveaways come last. These weigh that against the length of the trip.
+const cost_of_depth = 1.2
+const cost_of_giveaway = 45.0
+
+// A stone only takes a stroke if it can finish it, or draw this much of it.
+const worthwhile_length = 20.0
+
+const nothing = Move { sweep: none, crayon: none }
+
+pub fn Conspiracy.new(take picture: Picture, take rng: Rng) -> Conspiracy {
+  Conspiracy { undrawn: picture, errands: List.filled(stone_count, Errand.coasting(0)), rng }
+}
+
+pub fn Conspiracy.has_strokes_to_give(self) -> Bool { not @undrawn.is_empty() }
+
+pub fn Conspiracy.note_throw(edit self, id: StoneId) { @errands[id] = :coasting(innocent_ticks) }
+
+// What one stone wants from its sweeper and its crayon in the next tick.
+pub fn Conspiracy.next_move(edit self, id: StoneId, sheet: Snapshot, crew: Crew) -> Move {
+  stone = sheet.stones[id] else return nothing
+  if not stone.is_moving() or sheet.knocks[id] is not none or not crew.can_reach(id, stone.at) {
+    @give_up(id)
+    return nothing
+  }
+
+  if @errands[id] is :coasting(0) { @errands[id] = @choose_errand(id, stone, sheet) }
+  @pursue_errand(id, stone, sheet) else {
+    @give_up(id)
+    nothing
+  }
+}
+
+fn Conspiracy.pursue_errand(edit self, id: StoneId, stone: Stone, sheet: Snapshot) -> Move? {
+  match edit @errands[id] {
+    :drawing(route) => route.follow(stone)
+    :charging(victim, spot) => {
+      if sheet.stones[victim]?.speed != 0 { return none }
+      Move { sweep: sweep_toward(stone, spot), crayon: none }
+    }
+    :coasting(ticks) => {
+      ticks = max(ticks - 1, 0)
+      shun_the_house(stone)
+    }
+  }
+}
+
+fn Conspiracy.give_up(edit self, id: StoneId) {
+  if @errands[id] is :drawing(route) and route.leftover() is some(rest) { @undrawn.push(rest) }
+  @errands[id] = :coasting(0)
+}
+
+// A good shot would attract attention.
+fn shun_the_house(stone: Stone) -> Move {
+  if distance(stone.at, button) > house_radius + 12.0 { return nothing }
+  Move { sweep: sweep_toward(stone, stone.at + (stone.at - button)), crayon: none }
+}
+
+fn Conspiracy.choose_errand(edit self, id: StoneId, stone: Stone, sheet: Snapshot) -> Errand {
+  charge = @plan_charge(stone, sheet)
+  if charge is some(errand) and @rng.below(100) < player(id).temper { return errand }
+  if @take_stroke(stone, player(id).flourish) is some(route) { return :drawing(route) }
+  charge else :coasting(thinking_ticks)
+}
+
+// Picks a resting stone, and a glancing blow that will send it toward the next stroke.
+fn Conspiracy.plan_charge(self, stone: Stone, sheet: Snapshot) -> Errand? {
+  for victim in 0..stone_count {
+    target = sheet.stones[victim] else continue
+    gap = target.at - stone.at
+    if target.is_moving() or not 15.0 < gap.length() < stone.range() * 0.7 { continue }
+
+    wanted = try @undrawn.min_by(stroke => distance(stroke.path[0], target.at))
+    side = 1.0.copysign(gap.cross(wanted.path[0] - target.at))
+    knock = gap.normalize_or_zero().rotate(point(0.75, 0.66 * side))
+    return :charging(victim, target.at - knock * (1.7 * radius))
+  }
+
+  none
+}
+
+data Offer { index: Size, route: Route, cost: F64 }
+
+fn Conspiracy.take_stroke(edit self, stone: Stone, flourish: F64) -> Route? {
+  var best: Offer? = none
+  for index, stroke in @undrawn {
+    for way in [stroke, Stroke { ..stroke, path: stroke.path.reversed() }] {
+      // A route is costly to work out, and can't be shorter than a straight line.
+      to_beat = best?.cost else F64.infinity()
+      spare = stone.range() - min(length(way.path), worthwhile_length)
+      longest_trip = min(spare, to_beat - reluctance(way))
+      if distance(stone.at, way.path[0]) >= longest_trip { continue }
+
+      route = Route.to(way, stone, flourish) else Route.to(way, stone, tightest_turn) else continue
+      trip = route.lead_in_length()
+      if trip < longest_trip { best = Offer { index, route, cost: trip + reluctance(way) } }
+    }
+  }
+
+  chosen = try best
+  _ = @undrawn.remove(chosen.index)
+  chosen.route
+}
+
+fn reluctance(stroke: Stroke) -> F64 {
+  depth =
+    min(distance_to_boards(stroke.path[0]), distance_to_boards(stroke.path[stroke.path.size - 1]))
+  cost_of_depth * depth + if stroke.ink is :giveaway { cost_of_giveaway } else { 0.0 }
+}

@@ -1,0 +1,36 @@
+// Helpers for the tests of whole matches.
+import random
+import ./game { Game }
+import ./geometry { Point, distance }
+import ./picture { Picture, hand_drawn }
+import ./portrait { Animal }
+
+pub fn portrait_game(animal: Animal, seed: Int) -> (Picture, Game) {
+  var rng = random.new(seed)
+  picture = hand_drawn(animal.portrait(), edit rng)
+  (picture, game.play(picture, edit rng))
+}
+
+// Whether each of the points is within `gap` of one of the others. The gap can be up to 4.
+pub fn all_near(points: [Point], others: [Point], gap: F64) -> Bool {
+  var squares = Map<(Int, Int), List<Point>>()
+  for other in others { squares.get_or_insert(square_of(other), []).push(other) }
+  points.all(at => {
+    (x, y) = square_of(at)
+    [-1, 0, 1].any(dx => [-1, 0, 1].any(dy => {
+      squares.get((x + dx, y + dy)) is some(near) and near.any(other => distance(at, other) <= gap)
+    }))
+  })
+}
+
+fn square_of(at: Point) -> (Int, Int) {
+  ((at.x / 4.0).floor().to_int_clamped(), (at.y / 4.0).floor().to_int_clamped())
+}
+
+// A dot of an 80-column terminal is about 1.5 wide, so neither a gap nor a stray can be more.
+pub fn expect_faithful(picture: Picture, played: Game) {
+  wanted = picture.flat_map(stroke => stroke.path)
+  drawn = played.tape.wax.flat_map(mark => [mark.from, mark.to])
+  expect all_near(drawn, wanted, 1.5)
+  expect all_near(wanted, drawn, 1.5)
+}

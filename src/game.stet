@@ -1,0 +1,117 @@
+// Plays a whole match: as many ends as the picture takes, and then one last stone.
+import random { Rng }
+import ./cast { Team, player }
+import ./conspiracy { Conspiracy }
+import ./crew { Crew }
+import ./geometry { Point, distance, full_turn, heading_of, point }
+import ./picture { Picture }
+import ./sheet { Ink, Orders, StoneId, Stones, Throw, button, hack, house_radius, stone_count }
+import ./stone { Spin, Stone, Sweep }
+import ./tape { Tape }
+
+// These are in ticks.
+const opening_pause = 330
+const pause_between_ends = 200
+const throw_gap = 75
+
+// Even the longest message takes fewer than half this many.
+const most_ends = 30
+
+// `first_tick` has the first throw, and every stone is at rest by `last_tick`.
+pub data End { first_tick: Size, last_tick: Size, scorer: Team? }
+
+pub data Game { tape: Tape, ends: List<End>, final_stone: StoneId, final_throw_tick: Size }
+
+type Rink { tape: Tape, crew: Crew, conspiracy: Conspiracy }
+
+pub fn play(take picture: Picture, edit rng: Rng) -> Game {
+  var crew = Crew()
+  tape = Tape(Orders { brooms: crew.brush([none; stone_count]) })
+  var rink = Rink { tape, crew, conspiracy: Conspiracy(picture, random.new(rng.next())) }
+  rink.pause(opening_pause)
+
+  var ends = List<End>()
+  while rink.conspiracy.has_strokes_to_give() {
+    if ends.size == most_ends { panic("the stones can reach every stroke") }
+    ends.push(rink.play_end(edit rng))
+    rink.pause(pause_between_ends)
+  }
+
+  final_stone = rng.below(stone_count)
+  final_throw_tick = rink.tape.last_tick() + 1
+  rink.play_final_stone(final_stone, any_spin(edit rng))
+  Game { tape: rink.tape, ends, final_stone, final_throw_tick }
+}
+
+fn any_spin(edit rng: Rng) -> Spin { Spin.all[rng.below(2)] }
+
+fn Rink.tick(edit self, throw: Throw? = none, collects: Bool = false) {
+  sheet = @tape.now()
+  @crew.chase(sheet.stones)
+
+  var sweeps: [Sweep?; stone_count] = [none; stone_count]
+  var crayons: [Ink?; stone_count] = [none; stone_count]
+  for id in 0..stone_count {
+    move = @conspiracy.next_move(id, sheet, @crew)
+    sweeps[id] = move.sweep
+    crayons[id] = move.crayon
+  }
+
+  if throw is some(thrown) { @conspiracy.note_throw(thrown.stone) }
+  @tape.record(Orders { brooms: @crew.brush(sweeps), crayons, throw, collects })
+}
+
+// The stones stay out for most of the pause, while the umpire looks them over.
+fn Rink.pause(edit self, ticks: Size) {
+  for left in reverse 0..ticks { @tick(collects: left < 30) }
+}
+
+fn Rink.play_end(edit self, edit rng: Rng) -> End {
+  first_tick = @tape.last_tick() + 1
+  lead = rng.below(stone_count)
+  var thrown = 0, next_throw = 0
+  loop {
+    wants_throw = thrown < stone_count and @conspiracy.has_strokes_to_give()
+    if wants_throw and @tape.last_tick() >= next_throw and @crew.is_ready_for_a_throw() {
+      id = (lead + thrown) % stone_count
+      heading = rng.between(-1500, 1500).floor_mod(full_turn)
+      @tick(Throw { stone: id, heading, speed: player(id).speed, spin: any_spin(edit rng) })
+      thrown += 1
+      next_throw = @tape.last_tick() + throw_gap
+    } else if wants_throw or not @tape.now().is_still() {
+      @tick()
+    } else {
+      // One more tick lets a stone that has just stopped hand back its stroke.
+      @tick()
+      return End { first_tick, last_tick: @tape.last_tick(), scorer: scorer(@tape.now().stones) }
+    }
+  }
+}
+
+// The team with the stone that's nearest the button, if that's in the house.
+fn scorer(stones: Stones) -> Team? {
+  gaps = stones.map(stone => stone.map(out => distance(out.at, button)) else F64.infinity())
+  nearest = try gaps.find_min_by(gap => gap)
+  if gaps[nearest] <= house_radius { player(nearest).team } else { none }
+}
+
+// Nobody sweeps this one. The crew only watches.
+fn Rink.play_final_stone(edit self, id: StoneId, spin: Spin) {
+  brooms = @crew.brush([none; stone_count])
+  @tape.record(Orders { brooms, throw: perfect_throw(id, spin) })
+  while not @tape.now().is_still() { @tape.record(Orders { brooms }) }
+}
+
+// Finds the speed that goes as far as the button, and then aims off by as much as the stone curls.
+fn perfect_throw(id: StoneId, spin: Spin) -> Throw {
+  var speed = 900
+  while free_run(speed, spin).length() < distance(hack, button) { speed += 1 }
+  heading = (heading_of(button - hack) - heading_of(free_run(speed, spin))).floor_mod(full_turn)
+  Throw { stone: id, heading, speed, spin }
+}
+
+fn free_run(speed: Size, spin: Spin) -> Point {
+  var stone = Stone { at: point(0.0, 0.0), heading: 0, speed, spin }
+  while stone.is_moving() { stone = stone.glided(none) }
+  stone.at
+}
