@@ -1,0 +1,139 @@
+// The meltwater, and the wax that it gives away. The water creeps in from the boards, but only as
+// far as the secret allows. The final stone's wake floods the island that's left.
+import math { tau }
+import random { Rng }
+import ./game { Game }
+import ./geometry { Point, distance, rink_length, rink_width }
+import ./tape { Mark }
+
+// The whole rink is under water this many ticks after the final throw.
+pub const flood_ticks = 390
+
+const first_drip_tick = 450
+
+// In units per tick. It's slower than the stone, which is what makes the wake a V.
+const wake_speed = 0.22
+
+// How far the water has to rise to cover a place.
+const highest_level = 1000
+
+type Level = Int where 0 <= it <= highest_level
+type Delay = Int where 0 <= it <= flood_ticks
+
+// A place goes under when the water rises above it, or `wake_delay` ticks after the final throw.
+pub type Spot { height: Level, wake_delay: Delay }
+
+// The phases give each rink its own bays and headlands. The track is the final stone's.
+type Terrain { phases: List<F64>, track: List<Point> }
+
+data Trace { mark: Mark, spot: Spot }
+
+pub type Thaw {
+  terrain: Terrain,
+  traces: List<Trace>,
+  // The level that the water has reached at the final throw.
+  high_water: Level,
+  final_throw_tick: Size,
+}
+  claim keeps_secret(@traces, @high_water)
+
+spec fn keeps_secret(traces: [Trace], level: Int) -> Bool {
+  3 * traces.count(trace => trace.spot.height < level) <= traces.size
+    and 20 * traces.count(trace => trace.spot.height < level and trace.mark.ink is :giveaway)
+      <= traces.count(trace => trace.mark.ink is :giveaway)
+}
+
+pub fn Thaw.new(game: Game, edit rng: Rng) -> Thaw {
+  claim identical(result.traces.map(trace => trace.mark), game.tape.wax)
+
+  last_run = game.tape.snapshots[game.final_throw_tick..]
+  terrain = Terrain {
+    phases: List.filled_by(4, _ => rng.float() * tau),
+    track: last_run.filter_map(sheet => sheet.stones[game.final_stone]?.at),
+  }
+
+  traces = game.tape.wax.map(mark => Trace { mark, spot: terrain.spot(mark.to) })
+  high_water = highest_safe_level(traces)
+  Thaw { terrain, traces, high_water, final_throw_tick: game.final_throw_tick }
+}
+
+fn highest_safe_level(traces: [Trace]) -> Level {
+  claim keeps_secret(traces, result)
+
+  all_giveaways = traces.count(trace => trace.mark.ink is :giveaway)
+  for level in reverse 1..highest_level {
+    shown = traces.count(trace => trace.spot.height < level)
+    given_away = traces.count(trace => trace.spot.height < level and trace.mark.ink is :giveaway)
+    if shown <= traces.size / 3 and given_away <= all_giveaways / 20 { return level }
+  }
+
+  0
+}
+
+fn Terrain.spot(self, at: Point) -> Spot {
+  // The ends of the rink melt faster than its sides, and its corners fastest.
+  from_end = 0.55 * min(at.x, rink_length - at.x) + 1.0
+  from_side = min(at.y, rink_width - at.y) + 1.0
+  inland = from_end * from_side / from_end.hypot(from_side)
+  bays = (at.x / 6.5 + @phases[0] + 1.5 * (at.y / 13.0 + @phases[1]).sin()).sin()
+    + 0.7 * (at.y / 5.5 + @phases[2] + 1.5 * (at.x / 19.0 + @phases[3]).sin()).sin()
+
+  var delay = F64.infinity()
+  for tick in 0..@track.size by 6 {
+    delay = min(delay, F64(tick) + distance(@track[tick], at) / wake_speed)
+  }
+
+  Spot {
+    height: (12.0 * inland * (0.38 * bays).exp()).to_int_clamped(0, highest_level),
+    wake_delay: delay.to_int_clamped(0, flood_ticks),
+  }
+}
+
+pub fn Thaw.spot(self, at: Point) -> Spot { @terrain.spot(at) }
+
+fn Thaw.level(self, tick: Size) -> Level {
+  claim result <= @high_water
+
+  if tick <= first_drip_tick { return 0 }
+  if tick >= @final_throw_tick { return @high_water }
+  @high_water * (tick - first_drip_tick) / (@final_throw_tick - first_drip_tick)
+}
+
+pub fn Thaw.is_wet(self, spot: Spot, tick: Size) -> Bool {
+  spot.height < @level(tick) or tick >= @final_throw_tick + spot.wake_delay
+}
+
+// The wax that has been laid by this tick, and is under water.
+pub fn Thaw.visible_wax(self, tick: Size) -> List<Mark> {
+  claim every mark in result {
+    any trace in @traces { identical(trace.mark, mark) }
+  }
+
+  claim if tick < @final_throw_tick {
+    3 * result.size <= @traces.size
+      and 20 * result.count(mark => mark.ink is :giveaway)
+        <= @traces.count(trace => trace.mark.ink is :giveaway)
+  }
+
+  claim if tick >= @final_throw_tick + flood_ticks {
+    result.size == @traces.count(trace => trace.mark.tick <= tick)
+  }
+
+  var visible = List<Mark>()
+  for done, trace in @traces {
+    invariant if tick < @final_throw_tick {
+      visible.size <= @traces[..done].count(seen => seen.spot.height < @high_water)
+        and visible.count(mark => mark.ink is :giveaway) <= @traces[..done].count(
+          seen => seen.spot.height < @high_water and seen.mark.ink is :giveaway
+        )
+    }
+
+    invariant if tick >= @final_throw_tick + flood_ticks {
+      visible.size == @traces[..done].count(seen => seen.mark.tick <= tick)
+    }
+
+    if trace.mark.tick <= tick and @is_wet(trace.spot, tick) { visible.push(trace.mark) }
+  }
+
+  visible
+}
