@@ -6,7 +6,7 @@ import ./stone { Stone, Sweep }
 // In units per tick.
 pub const running_speed = 1.9
 
-const elbow_room = 8.0
+const elbow_room = 12.0
 
 // `side` is 1 on the stone's right, and -1 on its left.
 data Sweeper { at: Point, stone: StoneId? = none, side: F64 = 1.0 }
@@ -18,7 +18,7 @@ pub fn Crew.new() -> Crew {
 }
 
 fn waiting_place(index: Int) -> Point {
-  hack + point(8.0 + 9.0 * F64(index / 2), if index % 2 == 0 { -22.0 } else { 22.0 })
+  hack + point(6.0 + 18.0 * F64(index / 2), if index % 2 == 0 { -20.0 } else { 20.0 })
 }
 
 pub fn Crew.is_ready_for_a_throw(self) -> Bool {
@@ -94,5 +94,5 @@ test "one sweeper runs to a moving stone, and takes the outside of its turn" {
 
   expect crew.can_reach(5, at)
   expect crew.brush(sweeps).filter(broom => broom.brushing is not none).map(broom => broom.at.y)
-    == [42.0]
+    == [38.0]
 }

@@ -5,7 +5,9 @@ import ./conspiracy { Conspiracy }
 import ./crew { Crew }
 import ./geometry { Point, distance, full_turn, heading_of, point }
 import ./picture { Picture }
-import ./sheet { Ink, Orders, StoneId, Stones, Throw, button, hack, house_radius, stone_count }
+import ./sheet {
+  Ink, Orders, Snapshot, StoneId, Stones, Throw, button, hack, house_radius, stone_count,
+}
 import ./stone { Spin, Stone, Sweep }
 import ./tape { Tape }
 
@@ -42,6 +44,9 @@ pub fn play(take picture: Picture, edit rng: Rng) -> Game {
   rink.play_final_stone(final_stone, any_spin(edit rng))
   Game { tape: rink.tape, ends, final_stone, final_throw_tick }
 }
+
+// After the final stone has stopped, the sheet stays as it is.
+pub fn Game.sheet_at(self, tick: Size) -> Snapshot { @tape.snapshots[min(tick, @tape.last_tick())] }
 
 fn any_spin(edit rng: Rng) -> Spin { Spin.all[rng.below(2)] }
 

@@ -24,12 +24,12 @@ fn cap() -> Picture {
 // The whistle is drawn around the button, so that the final stone becomes its pea.
 fn whistle() -> Picture {
   strokes(:outline, [
-    oval(80.0, 50.0, 11.0, 11.0),
-    curve([(80, 39), (56, 39)]),
-    curve([(69, 47), (56, 47)]),
-    curve([(56, 39), (56, 47)]),
-    curve([(80, 32), (81, 20)]),
-    curve([(89, 35), (98, 26)]),
+    oval(86.0, 50.0, 11.0, 11.0),
+    curve([(86, 39), (62, 39)]),
+    curve([(75, 47), (62, 47)]),
+    curve([(62, 39), (62, 47)]),
+    curve([(85, 32), (85, 20)]),
+    curve([(94, 35), (102, 26)]),
   ])
 }
 
@@ -40,7 +40,7 @@ fn walrus() -> Picture {
     curve([(53, 72), (56, 93)]),
   ])
   flippers = strokes(:outline, [
-    curve([(63, 72), (76, 67), (90, 61), (97, 65), (90, 78), (70, 87)]),
+    curve([(63, 72), (78, 68), (94, 62), (101, 66), (92, 79), (70, 87)]),
     curve([(-58, 66), (-78, 70), (-96, 82), (-97, 89), (-86, 90), (-70, 86)]),
   ])
   face = pairs(:giveaway, [

@@ -5,10 +5,10 @@ import ./stone { Spin, Stone, Sweep, are_touching, max_sweep }
 
 pub const stone_count = 8
 pub const broom_count = 4
-pub const broom_reach = 10.0
+pub const broom_reach = 15.0
 
 pub const hack = point(2.0, 50.0)
-pub const button = point(190.0, 50.0)
+pub const button = point(196.0, 50.0)
 pub const house_radius = 22.0
 
 pub type StoneId = Int where 0 <= it < stone_count

@@ -13,7 +13,7 @@ fn sheet_with(stones: [Stone]) -> Snapshot {
 fn energy(sheet: Snapshot) -> F64 { sheet.stones.sum(stone => (stone?.pace() else 0.0).powi(2)) }
 
 test "a broom turns only its own stone, and only within reach" {
-  (x, id, heading) = each((55.0, 0, 915), (61.0, 0, 15), (55.0, 1, 15))
+  (x, id, heading) = each((55.0, 0, 915), (66.0, 0, 15), (55.0, 1, 15))
   var orders = idle
   orders.brooms[2] = Broom { at: point(x, 50.0), brushing: Brushing { stone: id, sweep: 900 } }
   expect sheet_with([stone_at(50.0, 50.0, 0, 800)]).next(orders).stones[0]?.heading == heading
