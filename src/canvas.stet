@@ -12,7 +12,12 @@ pub table Color | code: Int {
   slush         | 117
   shallows      | 32
   deep          | 25
-  ripple        | 31
+  lagoon        | 26
+  mist          | 195
+  salmon        | 210
+  purple        | 91
+  magenta       | 163
+  teal          | 30
   red           | 160
   pink          | 217
   orange        | 202
