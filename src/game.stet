@@ -48,6 +48,9 @@ pub fn play(take picture: Picture, edit rng: Rng) -> Game {
 // After the final stone has stopped, the sheet stays as it is.
 pub fn Game.sheet_at(self, tick: Size) -> Snapshot { @tape.snapshots[min(tick, @tape.last_tick())] }
 
+// The sweepers change their shoes once the first end is over.
+pub fn Game.boots_tick(self) -> Size { @ends[0].last_tick }
+
 fn any_spin(edit rng: Rng) -> Spin { Spin.all[rng.below(2)] }
 
 fn Rink.tick(edit self, throw: Throw? = none, collects: Bool = false) {

@@ -130,6 +130,20 @@ pub fn Snapshot.next(self, orders: Orders) -> Snapshot {
 
 pub fn Snapshot.is_still(self) -> Bool { @stones.all(stone => not (stone?.is_moving() else false)) }
 
+// The nearest other stone, if it's close enough to exchange a glance with.
+pub fn Snapshot.neighbor(self, id: StoneId) -> StoneId? {
+  stone = try @stones[id]
+  var nearest: StoneId? = none, gap = 30.0
+  for other_id, other in @stones {
+    if other_id != id and other is some(out) and distance(stone.at, out.at) < gap {
+      nearest = other_id
+      gap = distance(stone.at, out.at)
+    }
+  }
+
+  nearest
+}
+
 // The laws of the game, for one stone over one tick. It enters play only at the hack, and leaves
 // only when it's at rest. In between, it slides one step along the course that its curl and a broom
 // give it, and keeps that course unless it has hit something.

@@ -12,7 +12,7 @@ pub const flood_ticks = 390
 const first_drip_tick = 450
 
 // In units per tick. It's slower than the stone, which is what makes the wake a V.
-const wake_speed = 0.22
+pub const wake_speed = 0.22
 
 // How far the water has to rise to cover a place.
 const highest_level = 1000
