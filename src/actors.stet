@@ -1,5 +1,5 @@
 // Draws whoever is on the rink: stones, sweepers and ducks.
-import ./canvas { Canvas, Color }
+import ./canvas { Canvas }
 import ./cast { player }
 import ./game { Game }
 import ./geometry { Point, direction, is_on_rink, point }
@@ -43,7 +43,7 @@ pub fn draw_stones(edit canvas: Canvas, stage: Stage, game: Game, tick: Size) {
       canvas.stamp(column - 3, row + 1, ["\\ *  /", "", "/  * \\"], :orange)
     } else {
       is_turned = stone.is_moving() and (tick / 20 + id) % 2 == 0
-      canvas.write(column - 1, row - 1, if is_turned { "_," } else { ",_" }, player(id).team.paper)
+      canvas.write(column - 1, row - 1, if is_turned { "_," } else { ",_" }, :gray)
     }
   }
 

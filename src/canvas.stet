@@ -24,6 +24,7 @@ pub table Color | code: Int {
   yellow        | 220
   cream         | 230
   green         | 28
+  tan           | 180
   brown         | 94
 }
 
@@ -51,10 +52,12 @@ fn Canvas.index(self, column: Int, row: Int) -> Int? {
   if 0 <= column < @width and 0 <= row < @height { row * @width + column } else { none }
 }
 
-// Keeps the cell's background, unless it's given one.
+// Keeps the cell's background, unless it's given one. Black turns pale on deep water.
 pub fn Canvas.put(edit self, column: Int, row: Int, glyph: Char, ink: Color, paper: Color? = none) {
   index = @index(column, row) else return
-  @cells[index] = Cell { glyph, ink, paper: paper else @cells[index].paper }
+  behind = paper else @cells[index].paper
+  is_lost = ink is :black and behind is :deep | :lagoon | :shallows
+  @cells[index] = Cell { glyph, ink: if is_lost { :cream } else { ink }, paper: behind }
 }
 
 pub fn Canvas.write(edit self, column: Int, row: Int, text: Str, ink: Color, paper: Color? = none) {
