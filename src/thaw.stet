@@ -7,9 +7,9 @@ import ./geometry { Point, distance, rink_length, rink_width }
 import ./tape { Mark }
 
 // The whole rink is under water this many ticks after the final throw.
-pub const flood_ticks = 390
+pub const flood_ticks = 420
 
-const first_drip_tick = 450
+const first_drip_tick = 400
 
 // In units per tick. It's slower than the stone, which is what makes the wake a V.
 pub const wake_speed = 0.22
@@ -23,8 +23,13 @@ type Delay = Int where 0 <= it <= flood_ticks
 // A place goes under when the water rises above it, or `wake_delay` ticks after the final throw.
 pub type Spot { height: Level, wake_delay: Delay }
 
-// The phases give each rink its own bays and headlands. The track is the final stone's.
-type Terrain { phases: List<F64>, track: List<Point> }
+// The phases give each rink its own bays and headlands. The ice is thicker around the hills, which
+// are a sample of the giveaways, so that the water can show more of everything else. They're too
+// broad for the shore to trace a line. The track is the final stone's.
+type Terrain { phases: List<F64>, hills: List<Point>, track: List<Point> }
+
+const hill_height = 190.0
+const hill_radius = 16.0
 
 data Trace { mark: Mark, spot: Spot }
 
@@ -49,6 +54,7 @@ pub fn Thaw.new(game: Game, edit rng: Rng) -> Thaw {
   last_run = game.tape.snapshots[game.final_throw_tick..]
   terrain = Terrain {
     phases: List.filled_by(4, _ => rng.float() * tau),
+    hills: game.tape.wax.filter(mark => mark.ink is :giveaway).chunks(11).map(marks => marks[0].to),
     track: last_run.filter_map(sheet => sheet.stones[game.final_stone]?.at),
   }
 
@@ -78,13 +84,21 @@ fn Terrain.spot(self, at: Point) -> Spot {
   bays = (at.x / 6.5 + @phases[0] + 1.5 * (at.y / 13.0 + @phases[1]).sin()).sin()
     + 0.7 * (at.y / 5.5 + @phases[2] + 1.5 * (at.x / 19.0 + @phases[3]).sin()).sin()
 
+  var hill = 0.0
+  for top in @hills {
+    hill = max(hill, 1.0 - (top - at).length_squared() / hill_radius.powi(2))
+  }
+
   var delay = F64.infinity()
   for tick in 0..@track.size by 6 {
     delay = min(delay, F64(tick) + distance(@track[tick], at) / wake_speed)
   }
 
   Spot {
-    height: (12.0 * inland * (0.38 * bays).exp()).to_int_clamped(0, highest_level),
+    height: ((12.0 * inland + hill_height * hill) * (0.45 * bays).exp()).to_int_clamped(
+      0,
+      highest_level,
+    ),
     wake_delay: delay.to_int_clamped(0, flood_ticks),
   }
 }

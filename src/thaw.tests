@@ -14,7 +14,7 @@ test "some lines show before the final stone, but not many, and then all do" {
   expect thaw.visible_wax(first_drip_tick).is_empty()
 
   teaser = thaw.visible_wax(game.final_throw_tick - 1)
-  expect wax.size / 10 <= teaser.size <= wax.size / 3
+  expect wax.size / 5 <= teaser.size <= wax.size / 3
   expect 20 * teaser.count(mark => mark.ink is :giveaway)
     <= wax.count(mark => mark.ink is :giveaway)
   expect thaw.visible_wax(game.final_throw_tick + flood_ticks) == wax
