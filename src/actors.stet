@@ -131,7 +131,7 @@ fn chasing_pose(game: Game, tick: Size, broom: Broom, beat: Int) -> [Str; 3] {
 }
 
 // The ducks keep to the corners, where they won't hide the picture.
-const berths = [point(206.0, 6.0), point(12.0, 5.0), point(208.0, 95.0), point(32.0, 3.0)]
+const berths = [point(206.0, 6.0), point(12.0, 5.0), point(210.0, 89.0), point(32.0, 3.0)]
 const flight_ticks = 110
 
 // When a duck sets out. It waits until there's water to land on.

@@ -5,29 +5,37 @@ import ./canvas { Canvas }
 import ./game { Game }
 import ./picture { hand_drawn }
 import ./portrait { Animal }
+import ./revenge { Revenge, march_ticks }
 import ./sideline { Mood, sideline_column }
 import ./stage { Stage }
 import ./surface
 import ./thaw { Thaw, flood_ticks }
 
-pub data Show { seed: Size, animal: Animal, game: Game, thaw: Thaw }
+pub data Show { seed: Size, animal: Animal, game: Game, thaw: Thaw, revenge: Revenge }
 
 pub fn Show.new(seed: Size) -> Show {
   var rng = random.new(seed)
   animal = Animal.walrus
+  revenge = Revenge.all[rng.below(Revenge.all.size)]
   played = game.play(hand_drawn(animal.portrait(), edit rng), edit rng)
-  Show { seed, animal, thaw: Thaw(played, edit rng), game: played }
+  Show { seed, animal, thaw: Thaw(played, edit rng), game: played, revenge }
 }
 
 pub fn Show.reveal_tick(self) -> Size { @game.final_throw_tick + flood_ticks }
 
-pub fn Show.last_tick(self) -> Size { @reveal_tick() }
+// The picture gets some time to itself first.
+pub fn Show.revenge_tick(self) -> Size { @reveal_tick() + 420 }
+
+pub fn Show.last_tick(self) -> Size { @revenge_tick() + march_ticks + 200 }
 
 pub fn Show.frame(self, stage: Stage, tick: Size) -> Canvas {
   var canvas = Canvas(stage.width, stage.height(), :cream)
   sideline.draw_sideline(edit canvas, stage, @game, tick)
   sideline.draw_bench(edit canvas, stage, @game, tick)
-  sideline.draw_umpire(edit canvas, sideline_column(stage, 32), stage.ground_row(), @mood(tick))
+  if @mood(tick) is some(mood) {
+    sideline.draw_umpire(edit canvas, sideline_column(stage, 32), stage.ground_row(), mood)
+  }
+
   surface.draw_ice(edit canvas, stage)
   surface.draw_water(edit canvas, stage, @thaw, tick)
   if tick < @game.final_throw_tick {
@@ -39,10 +47,18 @@ pub fn Show.frame(self, stage: Stage, tick: Size) -> Canvas {
 
   actors.draw_ducks(edit canvas, stage, @game, @thaw, tick)
   actors.draw_stones(edit canvas, stage, @game, tick)
+  if tick >= @revenge_tick() {
+    @revenge.draw(edit canvas, stage, tick - @revenge_tick(), @game.final_stone)
+  }
+
   canvas
 }
 
-fn Show.mood(self, tick: Size) -> Mood {
+// It's none while the umpire is away from his post.
+fn Show.mood(self, tick: Size) -> Mood? {
+  if tick >= @revenge_tick() + march_ticks { return :smug }
+  if tick >= @revenge_tick() { return none }
+  if tick >= @revenge_tick() - 150 { return :furious }
   if tick >= @reveal_tick() - 120 { return :staring }
   if @game.ends.any(end => 0 <= tick - end.last_tick < 90) { :whistling } else { :calm }
 }

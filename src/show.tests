@@ -21,3 +21,18 @@ test "every frame fits its stage" (seed: u16, spare_columns: u8, spare_rows: u8,
   expect lines.size == sized.height()
   expect lines.all(line => line.char_count() <= sized.width)
 }
+
+test "the umpire gets every stone but the one that's out on the water" {
+  (revenge, sign) =
+    each((Revenge.teapots, "_nn_"), (Revenge.whiskers, "=<"), (Revenge.flowerpots, "*\\/*"))
+  afternoon = Show { ..Show(1), revenge }
+  expect text_at(afternoon, afternoon.revenge_tick()).count(sign) == 0
+  expect text_at(afternoon, afternoon.last_tick()).count(sign) == 7
+  expect text_at(afternoon, afternoon.last_tick()).contains("(^m^)")
+}
+
+test "the islands get a duck each, besides the four on the water" {
+  afternoon = Show { ..Show(1), revenge: :islands }
+  end = text_at(afternoon, afternoon.last_tick())
+  expect end.count("\\_o<") + end.count(">o_/") == 7 + 4
+}

@@ -1,0 +1,35 @@
+import ./stage { least_width }
+
+test "captions fit, stay up long enough to read, and are all in the highlights" (seed: u16) {
+  afternoon = Show(seed)
+  script = Script(afternoon)
+  shown = script.highlights().map(tick => script.captions(tick))
+  expect shown.all(both => max(both.narration.size, both.aside.size) <= least_width - 2)
+  expect script.narration.all(line => shown.any(both => both.narration == line.words))
+  expect script.remarks.all(remark => shown.any(both => both.aside.contains(remark.words)))
+  for ticks in [
+    script.narration.map(line => line.tick),
+    script.remarks.map(remark => remark.tick),
+  ] {
+    for i in 1..ticks.size { expect ticks[i] - ticks[i - 1] >= reading_ticks }
+  }
+}
+
+test "nobody names the picture before the flood" (seed: u16) {
+  afternoon = Show(seed)
+  script = Script(afternoon)
+  for tick in script.highlights() {
+    both = script.captions(tick)
+    if tick < afternoon.reveal_tick() {
+      expect not (both.narration + both.aside).contains(afternoon.animal.name)
+    }
+  }
+
+  expect script.captions(afternoon.reveal_tick()).narration.contains(afternoon.animal.name)
+}
+
+test "the stones never repeat themselves, and most of them get a word in" {
+  said = Script(Show(each(0..4))).remarks
+  expect Set.of(said.map(remark => remark.words)).size == said.size
+  expect Set.of(said.map(remark => remark.speaker)).size >= 6
+}
