@@ -1,10 +1,65 @@
+// The Stones Are Drawing Something. README.md says how to use it.
+import cli
+import terminal
+import ./projector { Pace, Projector, Reel }
+import ./script { Script }
 import ./show { Show }
-import ./stage { Stage }
+import ./stage { Stage, least_height, least_width }
 
-fn main() {
-  afternoon = Show(1)
-  for tick in 0..=afternoon.last_tick() by 130 {
-    for line in afternoon.frame(Stage.within(100, 32), tick).lines(true) { Console.print(line) }
-    Console.print("")
+const program = "stones"
+
+// The size of a frame that isn't going to a terminal.
+const printed_size = (102, 33)
+
+type ColorChoice = auto | always | off
+
+// A suspiciously bad curling match. Keep an eye on the puddles.
+data Options {
+  seed: u32 = 1,               // which match to play
+  speed: Pace = 1,             // play N times as fast
+  color: ColorChoice = :auto,  // whether to use color
+}
+
+Options is cli.Cli {
+  seed as "-s --seed N", speed as "--speed N", color as "--color"
+}
+
+fn set_up(options: Options) -> Projector {
+  palette = terminal.palette(:output)
+  has_color = match options.color {
+    :auto => palette is not :plain | :no_color
+    :always => true
+    :off => false
   }
+
+  (width, height) = room()
+  fits = width >= least_width and height >= least_height
+  if not fits {
+    Log.line("stones: an animation needs 80 columns and 24 rows, so here are stills")
+  }
+
+  Projector {
+    stage: Stage.within(max(width, least_width), max(height, least_height)),
+    has_color,
+    is_animated: fits and palette is not :plain,
+    pace: options.speed,
+  }
+}
+
+// A frame keeps out of a terminal's last column and row, so that nothing wraps or scrolls.
+fn room() -> (Int, Int) {
+  :ok(columns, rows) = Terminal.size(:output) else return printed_size
+  (columns - 1, rows - 1)
+}
+
+fn present(projector: Projector, show: Show) {
+  script = Script(show)
+  reel = Reel { from: 0, to: show.last_tick(), ticks_per_frame: 4, highlights: script.highlights() }
+  projector.run(reel, tick => (show.frame(projector.stage, tick), script.captions(tick)))
+}
+
+fn main() -> u8 {
+  options = cli.read<Options>(program) catch e { return cli.report(e) }
+  present(set_up(options), Show(options.seed))
+  0
 }

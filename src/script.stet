@@ -9,7 +9,7 @@ import ./show { Show }
 
 data Line { tick: Size, words: Text }
 
-pub type Script { narration: List<Line>, remarks: List<Remark> }
+pub type Script { narration: List<Line>, remarks: List<Remark>, action_shots: List<Size> }
 
 pub data Captions { narration: Text, aside: Text }
 
@@ -47,6 +47,7 @@ pub fn Script.new(show: Show) -> Script {
   Script {
     narration: narration.sorted_by(line => line.tick),
     remarks: remarks(show.game) + closing_remarks(show),
+    action_shots: [show.game.final_throw_tick + 120, show.revenge_tick() + march_ticks / 2],
   }
 }
 
@@ -164,5 +165,5 @@ pub fn Script.highlights(self) -> List<Size> {
     ticks.push(start + 10)
   }
 
-  ticks
+  (ticks + @action_shots).sorted()
 }

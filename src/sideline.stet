@@ -34,13 +34,14 @@ pub fn draw_sideline(edit canvas: Canvas, stage: Stage, game: Game, tick: Size) 
 fn draw_sky(edit canvas: Canvas, stage: Stage, tick: Size) {
   for row in 0..=stage.ground_row() {
     for column in 0..stage.width {
-      canvas.put(column, row, if scribble(column, row, 5) < 4 { '/' } else { ' ' }, :slush, :sky)
+      is_missed = (column + 2 * row) % 7 == 0 and scribble(column, row, 5) < 45
+      canvas.put(column, row, ' ', :sky, if is_missed { :mist } else { :sky })
     }
   }
 
   if stage.ground_row() > 2 {
-    for start in [24, 61] {
-      column = (sideline_column(stage, start) + tick / 90) % (stage.width + 10) - 10
+    for start in [18, 50] {
+      column = sideline_column(stage, start) + tick / 300
       canvas.stamp(column, 1, ["  .-~-._", "(___,___)"], :white)
     }
   }

@@ -1,0 +1,33 @@
+import server/scenarios { run_command, start_command }
+
+fn with_program(scene: fn()) { scenarios.run(main, autostart: false, scene) }
+
+test "a pipe gets the story as plain stills, and the same ones each time" with scenarios {
+  with_program(() => {
+    run = run_command("")
+    expect run.exit_code == 0 and run.stderr == ""
+    expect run.stdout.contains("The sweepers change into boots.")
+    expect run.stdout.contains("an enormous portrait of the umpire as a walrus")
+    expect not run.stdout.contains("\u{1b}")
+    expect run_command("--seed 1") == run
+    expect run_command("--seed 2").stdout != run.stdout
+    expect run_command("--color always").stdout.contains("\u{1b}[48;5;25m")
+  })
+}
+
+test "a terminal gets an animation that fits it" with scenarios {
+  with_program(() => {
+    process = start_command("--speed 20", has_terminal: true)
+    expect process.wait_for_exit(1m) == 0
+    frames = process.terminal_output().split_text("\u{1b}[H").list()
+    expect frames.size > 50
+    expect frames[1..].all(frame => frame.count("\n") == 23)
+  })
+}
+
+test "a bad option is refused" with scenarios {
+  with_program(() => {
+    run = run_command(each("--seed -1", "--seed x", "--speed 0", "--speed 21", "--color mauve"))
+    expect run.exit_code == 2 and run.stdout == ""
+  })
+}
