@@ -2,6 +2,7 @@
 import cli
 import terminal
 import ./projector { Pace, Projector, Reel }
+import ./replay
 import ./script { Script }
 import ./show { Show }
 import ./stage { Stage, least_height, least_width }
@@ -16,12 +17,13 @@ type ColorChoice = auto | always | off
 // A suspiciously bad curling match. Keep an eye on the puddles.
 data Options {
   seed: u32 = 1,               // which match to play
+  wax: Bool,                   // go straight to the replay, with the wax showing
   speed: Pace = 1,             // play N times as fast
   color: ColorChoice = :auto,  // whether to use color
 }
 
 Options is cli.Cli {
-  seed as "-s --seed N", speed as "--speed N", color as "--color"
+  seed as "-s --seed N", wax as "-w --wax", speed as "--speed N", color as "--color"
 }
 
 fn set_up(options: Options) -> Projector {
@@ -58,8 +60,25 @@ fn present(projector: Projector, show: Show) {
   projector.run(reel, tick => (show.frame(projector.stage, tick), script.captions(tick)))
 }
 
+fn present_replay(projector: Projector, show: Show) {
+  game = show.game
+  reel = Reel {
+    from: game.ends[0].first_tick,
+    to: game.tape.last_tick(),
+    ticks_per_frame: 7,
+    highlights: replay.highlights(game),
+  }
+
+  projector.run(
+    reel,
+    tick => (replay.frame(game, projector.stage, tick), replay.captions(game, tick)),
+  )
+}
+
 fn main() -> u8 {
   options = cli.read<Options>(program) catch e { return cli.report(e) }
-  present(set_up(options), Show(options.seed))
+  projector = set_up(options)
+  show = Show(options.seed)
+  if options.wax { present_replay(projector, show) } else { present(projector, show) }
   0
 }

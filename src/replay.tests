@@ -1,0 +1,27 @@
+import ./canvas { is_dots }
+import ./show { Show }
+
+const small = Stage.within(79, 23)
+
+// The rink's wax, with everything else blanked out.
+fn wax_of(canvas: Canvas) -> List<List<Char>> {
+  canvas.lines(false).map(line => List.filled_by(small.width, column => {
+    if line.char_list().get(column) is some(glyph) and is_dots(glyph) { glyph } else { ' ' }
+  }))
+}
+
+test "the replay ends with the very dots that the flood revealed" {
+  afternoon = Show(each(1..6))
+  played = afternoon.game
+  var flooded = Canvas(small.width, small.height(), :ice)
+  surface.draw_water(edit flooded, small, afternoon.thaw, afternoon.reveal_tick())
+  actors.draw_stones(edit flooded, small, played, afternoon.reveal_tick())
+  expect wax_of(frame(played, small, played.tape.last_tick())) == wax_of(flooded)
+}
+
+test "the replay starts on clean ice, and names the stone that draws first" {
+  played = Show(1).game
+  first = played.tape.wax[0]
+  expect wax_of(frame(played, small, first.tick - 1)).all(row => row.all(glyph => glyph == ' '))
+  expect captions(played, first.tick).aside == "Crayon down: {player(first.stone).title}"
+}
