@@ -3,11 +3,21 @@ import ./picture { Picture, curve, oval, pairs, strokes }
 
 pub table Animal | title: Str {
   walrus         | "a walrus"
+  octopus        | "a seven-armed octopus"
+  moose          | "a moose"
+  owl            | "an owl"
+  pufferfish     | "a pufferfish"
+  elephant       | "an elephant"
 }
 
 pub fn Animal.portrait(self) -> Picture {
   animal = match self {
     :walrus => walrus()
+    :octopus => octopus()
+    :moose => moose()
+    :owl => owl()
+    :pufferfish => pufferfish()
+    :elephant => elephant()
   }
 
   cap() + whistle() + animal
@@ -53,6 +63,154 @@ fn walrus() -> Picture {
   ])
   nose = strokes(:giveaway, [oval(0.0, 44.0, 8.0, 5.0)])
   body + flippers + face + nose
+}
+
+fn octopus() -> Picture {
+  head = pairs(:outline, [curve([(25, 23), (35, 34), (35, 49), (27, 60)])])
+  arms = pairs(:giveaway, [
+    curve([(0, 68), (3, 82), (10, 92), (20, 92), (23, 85)]),
+    curve([(10, 68), (13, 80), (23, 85)]),
+    curve([(10, 68), (26, 76), (38, 90), (52, 92), (58, 84)]),
+    curve([(22, 65), (34, 72), (44, 83), (58, 84)]),
+  ])
+  long_arms = strokes(:outline, [
+    curve([(27, 60), (45, 63), (64, 71), (80, 68), (88, 61)]),
+    curve([(22, 65), (44, 70), (66, 79), (84, 75), (88, 61)]),
+    curve([(-27, 60), (-45, 63), (-66, 72), (-84, 74), (-92, 64)]),
+    curve([(-22, 65), (-44, 70), (-68, 80), (-90, 81), (-92, 64)]),
+  ])
+  waving_arm = strokes(:giveaway, [
+    curve([(-35, 44), (-52, 47), (-64, 38), (-70, 20), (-85, 14), (-95, 24), (-88, 33)]),
+    curve([(-32, 53), (-54, 56), (-71, 44), (-77, 26), (-85, 23), (-88, 33)]),
+  ])
+  eyes = pairs(:giveaway, [oval(14.0, 38.0, 8.0, 8.0), curve([(12, 36), (12, 41)])])
+  frown = strokes(:giveaway, [curve([(-11, 58), (0, 53), (11, 58)])])
+  head + arms + long_arms + waving_arm + eyes + frown
+}
+
+fn moose() -> Picture {
+  antlers = pairs(:giveaway, [
+    curve([(27, 22), (42, 31), (58, 29), (70, 20), (74, 8)]),
+    curve([(74, 8), (67, 16), (60, 17), (59, 8)]),
+    curve([(59, 8), (53, 17), (46, 17), (44, 8)]),
+    curve([(44, 8), (38, 16), (26, 18)]),
+  ])
+  head = pairs(:outline, [
+    curve([(21, 23), (22, 38), (19, 52)]),
+    curve([(22, 35), (34, 35), (47, 43)]),
+    curve([(47, 43), (33, 47), (21, 43)]),
+    curve([(30, 72), (50, 78), (62, 93)]),
+    curve([(42, 76), (44, 93)]),
+  ])
+  face = pairs(:giveaway, [oval(10.0, 35.0, 4.0, 4.0), oval(13.0, 66.0, 4.0, 5.5)])
+  snout = strokes(:giveaway, [oval(0.0, 70.0, 30.0, 22.0), curve([(-16, 82), (0, 79), (16, 82)])])
+  hoof = strokes(:outline, [
+    curve([(56, 84), (72, 74), (80, 62)]),
+    curve([(62, 93), (82, 82), (92, 61)]),
+  ])
+  pine = strokes(:outline, [
+    curve([(-88, 42), (-100, 78)]),
+    curve([(-88, 42), (-75, 78)]),
+    curve([(-100, 78), (-75, 78)]),
+    curve([(-88, 78), (-88, 92)]),
+  ])
+  antlers + head + face + snout + hoof + pine
+}
+
+fn owl() -> Picture {
+  body = pairs(:outline, [
+    curve([(26, 18), (38, 14), (48, 7)]),
+    curve([(48, 7), (42, 28), (44, 50), (42, 72), (26, 89)]),
+    curve([(26, 70), (24, 82)]),
+    curve([(12, 72), (11, 82)]),
+  ])
+  wings = strokes(:outline, [
+    curve([(-44, 48), (-66, 38), (-98, 36)]),
+    curve([(-98, 36), (-90, 50), (-74, 52)]),
+    curve([(-88, 52), (-78, 64), (-62, 63)]),
+    curve([(-74, 65), (-60, 75), (-42, 72)]),
+    curve([(44, 56), (66, 65), (96, 62)]),
+    curve([(96, 62), (86, 75), (70, 74)]),
+    curve([(80, 76), (62, 83), (40, 75)]),
+    curve([(-80, 92), (-30, 89), (20, 90), (72, 93)]),
+  ])
+  face = pairs(:giveaway, [
+    oval(18.0, 42.0, 16.0, 15.0),
+    oval(15.0, 43.0, 4.5, 4.5),
+    curve([(8, 55), (0, 70)]),
+  ])
+  body + wings + face
+}
+
+fn pufferfish() -> Picture {
+  body = strokes(:outline, [
+    curve([
+      (24, 22),
+      (44, 38),
+      (47, 62),
+      (26, 82),
+      (-10, 85),
+      (-42, 72),
+      (-51, 50),
+      (-42, 32),
+      (-26, 22),
+    ]),
+    curve([(-50, 46), (-70, 36), (-92, 22)]),
+    curve([(-92, 82), (-70, 68), (-49, 60)]),
+    curve([(-62, 48), (-79, 42)]),
+    curve([(-62, 57), (-79, 62)]),
+    curve([(46, 65), (64, 68), (84, 62)]),
+    curve([(84, 62), (68, 79), (40, 73)]),
+  ])
+  spines = strokes(:giveaway, [
+    curve([(41, 34), (53, 27)]),
+    curve([(47, 52), (58, 54)]),
+    curve([(34, 78), (44, 89)]),
+    curve([(17, 85), (21, 94)]),
+    curve([(-2, 86), (-2, 94)]),
+    curve([(-20, 84), (-25, 94)]),
+    curve([(-36, 77), (-46, 88)]),
+    curve([(-43, 33), (-55, 27)]),
+    curve([(-29, 60), (-38, 63)]),
+    curve([(-19, 69), (-26, 76)]),
+  ])
+  face = strokes(:giveaway, [
+    oval(-11.0, 42.0, 10.0, 10.0),
+    oval(23.0, 42.0, 10.0, 10.0),
+    curve([(-8, 40), (-8, 46)]),
+    curve([(20, 40), (20, 46)]),
+    oval(7.0, 66.0, 11.0, 7.0),
+    curve([(1, 66), (13, 66)]),
+  ])
+  tail_fin = strokes(:giveaway, [curve([(-92, 22), (-84, 52), (-92, 82)])])
+  body + spines + tail_fin + face
+}
+
+fn elephant() -> Picture {
+  ears =
+    pairs(:outline, [curve([(25, 26), (40, 29), (53, 31), (57, 46), (52, 66), (38, 72), (25, 56)])])
+  head = strokes(:outline, [
+    curve([(24, 23), (27, 42), (23, 59), (12, 66)]),
+    curve([(-24, 23), (-27, 42), (-23, 59), (-11, 65)]),
+    curve([(-44, 72), (-62, 80), (-72, 93)]),
+    curve([(-52, 77), (-54, 93)]),
+    curve([(-68, 24), (-80, 16)]),
+    curve([(-72, 42), (-90, 40)]),
+    curve([(-70, 58), (-86, 64)]),
+  ])
+  trunk = strokes(:giveaway, [
+    curve([(8, 50), (11, 68), (26, 80), (52, 80), (72, 73), (81, 61)]),
+    curve([(-9, 50), (-8, 72), (14, 90), (52, 91), (80, 81), (91, 61)]),
+    curve([(32, 81), (31, 88)]),
+    curve([(56, 80), (58, 87)]),
+  ])
+  face = pairs(:giveaway, [oval(13.0, 37.0, 4.0, 4.0)]) + strokes(:giveaway, [
+    curve([(-21, 61), (-25, 74), (-36, 85)]),
+    curve([(-12, 65), (-19, 79), (-36, 85)]),
+    curve([(-5, 58), (0, 60), (5, 58)]),
+    curve([(-3, 68), (3, 69), (7, 66)]),
+  ])
+  ears + head + trunk + face
 }
 
 test "a portrait leaves the stones room to turn" {

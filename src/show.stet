@@ -15,7 +15,9 @@ pub data Show { seed: Size, animal: Animal, game: Game, thaw: Thaw, revenge: Rev
 
 pub fn Show.new(seed: Size) -> Show {
   var rng = random.new(seed)
-  animal = Animal.walrus
+
+  // Seed 1 is the walrus, and the next seeds go through the other animals.
+  animal = Animal.all[(seed - 1).floor_mod(Animal.all.size)]
   revenge = Revenge.all[rng.below(Revenge.all.size)]
   played = game.play(hand_drawn(animal.portrait(), edit rng), edit rng)
   Show { seed, animal, thaw: Thaw(played, edit rng), game: played, revenge }

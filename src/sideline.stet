@@ -34,7 +34,7 @@ pub fn draw_sideline(edit canvas: Canvas, stage: Stage, game: Game, tick: Size) 
 fn draw_sky(edit canvas: Canvas, stage: Stage, tick: Size) {
   for row in 0..=stage.ground_row() {
     for column in 0..stage.width {
-      is_missed = (column + 2 * row) % 7 == 0 and scribble(column, row, 5) < 45
+      is_missed = scribble((column + 3 * row) / 9, row, 5) < 12
       canvas.put(column, row, ' ', :sky, if is_missed { :mist } else { :sky })
     }
   }

@@ -28,7 +28,7 @@ pub type Spot { height: Level, wake_delay: Delay }
 // broad for the shore to trace a line. The track is the final stone's.
 type Terrain { phases: List<F64>, hills: List<Point>, track: List<Point> }
 
-const hill_height = 190.0
+const hill_height = 230.0
 const hill_radius = 16.0
 
 data Trace { mark: Mark, spot: Spot }
@@ -95,7 +95,7 @@ fn Terrain.spot(self, at: Point) -> Spot {
   }
 
   Spot {
-    height: ((12.0 * inland + hill_height * hill) * (0.45 * bays).exp()).to_int_clamped(
+    height: (12.0 * inland * (0.5 * bays).exp() + hill_height * hill).to_int_clamped(
       0,
       highest_level,
     ),
