@@ -1,0 +1,119 @@
+// A note for the stones to smuggle, and the picture that spells it out.
+import system
+import ./font { can_draw, glyph, glyph_height, glyph_width }
+import ./geometry { Point, point }
+import ./picture { Path, Picture, curve, oval, strokes }
+
+// Three lines of twelve are as much as can be read in a terminal of 80 by 24.
+pub const most_characters = 36
+const most_lines = 3
+const longest_line = 15
+
+// The text is in capitals, with single spaces between its words.
+pub type Message { pub readonly text: Text }
+
+pub type Unwritable = blank | too_long(Size) | no_glyph(Char)
+
+pub Unwritable is Shown {
+  fn text(self) -> LogLine {
+    match self {
+      :blank => "the message is blank"
+      :too_long(size) => "the stones can carry {most_characters} characters, and that's {size}"
+      :no_glyph(letter) => "the stones can't draw {system.unquoted_line(shown(letter))}. Try A-Z, 0-9 and . , ! ? ' - : &"
+    }
+  }
+}
+
+fn shown(letter: Char) -> Text {
+  if letter.is_unsafe_to_print() { "that character" } else { "\"{letter}\"" }
+}
+
+pub fn Message.new(typed: Str) -> Message {
+  text = typed.upper_ascii().replace("<3", "♥").replace("’", "'").words().list().join(" ")
+  if text.is_empty() { fail Unwritable.blank }
+  for letter in text.chars {
+    if not can_draw(letter) { fail Unwritable.no_glyph(letter) }
+  }
+
+  if text.char_count() > most_characters { fail Unwritable.too_long(text.char_count()) }
+  Message { text }
+}
+
+// The letters go to the left of the house. As in a portrait, x is measured from the rink's middle.
+const page_center = point(-12.0, 50.0)
+const page_size = point(154.0, 64.0)
+const advance = glyph_width + 3.0
+const line_height = glyph_height + 3.5
+
+// Breaks the text between words, in the way that makes the letters largest.
+fn Message.lines(self) -> List<Text> {
+  layouts = List
+    .filled_by(longest_line, extra => wrapped(@text, extra + 1))
+    .filter(lines => lines.size <= most_lines and widest(lines) <= longest_line)
+  layouts.max_by(lines => min(scale(lines).x, scale(lines).y)) else {
+    letters = @text.char_list()
+    letters.chunks(letters.size.ceil_div(most_lines)).map(line => line.map(c => "{c}").join(""))
+  }
+}
+
+fn wrapped(text: Str, width: Size) -> List<Text> {
+  var lines = List<Text>()
+  for word in text.words() {
+    if lines.last() is some(line) and line.char_count() + 1 + word.char_count() <= width {
+      lines[lines.size - 1] += " {word}"
+    } else {
+      lines.push(word)
+    }
+  }
+
+  lines
+}
+
+fn widest(lines: [Text]) -> Size { lines.map(line => line.char_count()).max() else 0 }
+
+fn line_width(letters: Size) -> F64 { F64(letters - 1) * advance + glyph_width }
+
+fn block_height(lines: Size) -> F64 { F64(lines - 1) * line_height + glyph_height }
+
+// Fills the page, but keeps the letters in proportion.
+fn scale(lines: [Text]) -> Point {
+  across = page_size.x / line_width(widest(lines))
+  down = page_size.y / block_height(lines.size)
+  point(min(across, down), min(down, 2.0 * across))
+}
+
+pub fn Message.picture(self) -> Picture {
+  lines = @lines()
+  zoom = scale(lines)
+  var paths = List<Path>()
+  for row, line in lines {
+    corner = point(-line_width(line.char_count()), -block_height(lines.size)) / 2.0
+    for column, letter in line.char_list() {
+      origin = corner + point(F64(column) * advance, F64(row) * line_height)
+      for path in glyph(letter) else panic("a message has only letters that can be drawn") {
+        paths.push(path.map(at => page_center + (origin + at).times(zoom)))
+      }
+    }
+  }
+
+  stationery() + strokes(:giveaway, paths)
+}
+
+// A wavy border, and a seal around the button. They give the spectators something to misread.
+fn stationery() -> Picture {
+  strokes(:outline, [
+    wave(9.0),
+    wave(91.0),
+    curve([(-96, 9), (-102, 22), (-97, 36), (-102, 50), (-97, 64), (-102, 78), (-96, 91)]),
+    oval(86.0, 50.0, 11.0, 11.0),
+    curve([(72, 9), (84, 16), (80, 28), (86, 39)]),
+    curve([(82, 61), (79, 76), (72, 91)]),
+    curve([(90, 61), (93, 72), (101, 80)]),
+  ])
+}
+
+fn wave(y: F64) -> Path {
+  curve(
+    List.filled_by(13, crest => (-96.0 + 14.0 * F64(crest), y + [0.0, 2.5, 0.0, -2.5][crest % 4]))
+  )
+}
