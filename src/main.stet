@@ -1,6 +1,8 @@
 // The Stones Are Drawing Something. README.md says how to use it.
 import cli
+import io
 import terminal
+import ./message { Message }
 import ./projector { Pace, Projector, Reel }
 import ./replay
 import ./script { Script }
@@ -17,13 +19,18 @@ type ColorChoice = auto | always | off
 // A suspiciously bad curling match. Keep an eye on the puddles.
 data Options {
   seed: u32 = 1,               // which match to play
+  message: Text?,              // have the stones draw this, in up to 36 characters
   wax: Bool,                   // go straight to the replay, with the wax showing
   speed: Pace = 1,             // play N times as fast
   color: ColorChoice = :auto,  // whether to use color
 }
 
 Options is cli.Cli {
-  seed as "-s --seed N", wax as "-w --wax", speed as "--speed N", color as "--color"
+  seed as "-s --seed N",
+  message as "-m --message TEXT",
+  wax as "-w --wax",
+  speed as "--speed N",
+  color as "--color"
 }
 
 fn set_up(options: Options) -> Projector {
@@ -75,10 +82,15 @@ fn present_replay(projector: Projector, show: Show) {
   )
 }
 
+fn chosen_show(options: Options) -> Show {
+  typed = options.message else return Show(options.seed)
+  Show(options.seed, Message(typed))
+}
+
 fn main() -> u8 {
   options = cli.read<Options>(program) catch e { return cli.report(e) }
+  show = chosen_show(options) catch e { return io.report(2, "stones: {e}") }
   projector = set_up(options)
-  show = Show(options.seed)
   if options.wax { present_replay(projector, show) } else { present(projector, show) }
   0
 }

@@ -1,4 +1,4 @@
-import server/scenarios { run_command, start_command }
+import server/scenarios { CommandResult, run_command, start_command }
 
 fn with_program(scene: fn()) { scenarios.run(main, autostart: false, scene) }
 
@@ -29,5 +29,20 @@ test "a bad option is refused" with scenarios {
   with_program(() => {
     run = run_command(each("--seed -1", "--seed x", "--speed 0", "--speed 21", "--color mauve"))
     expect run.exit_code == 2 and run.stdout == ""
+  })
+}
+
+test "a message is drawn, or refused with the reason" with scenarios {
+  with_program(() => {
+    expect run_command("-m hello").stdout.contains("It is a message for you: HELLO")
+    expect run_command("-m 50%") == CommandResult {
+      exit_code: 2,
+      stderr: "stones: the stones can't draw \"%\". Try A-Z, 0-9 and . , ! ? ' - : &\n",
+    }
+
+    expect run_command("-m {"x".repeat(37)}") == CommandResult {
+      exit_code: 2,
+      stderr: "stones: the stones can carry 36 characters, and that's 37\n",
+    }
   })
 }

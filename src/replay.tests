@@ -11,7 +11,7 @@ fn wax_of(canvas: Canvas) -> List<List<Char>> {
 }
 
 test "the replay ends with the very dots that the flood revealed" {
-  afternoon = Show(each(1..6))
+  afternoon = Show(u32(each(1..=6)))
   played = afternoon.game
   var flooded = Canvas(small.width, small.height(), :ice)
   surface.draw_water(edit flooded, small, afternoon.thaw, afternoon.reveal_tick())

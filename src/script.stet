@@ -66,14 +66,8 @@ fn main_story(show: Show) -> List<Line> {
       tick: show.reveal_tick() - 200,
       words: "It's... a good shot? It's a perfect shot! But what is THAT?",
     },
-    Line {
-      tick: show.reveal_tick(),
-      words: "It is an enormous portrait of the umpire as {show.animal.title}.",
-    },
-    Line {
-      tick: show.reveal_tick() + 220,
-      words: "{last} is the pea in his whistle. He disallows the point.",
-    },
+    Line { tick: show.reveal_tick(), words: show.subject.announcement() },
+    Line { tick: show.reveal_tick() + 220, words: show.subject.finishing_touch(last) },
     Line { tick: show.revenge_tick(), words: sentence(show.revenge) },
     Line { tick: show.revenge_tick() + march_ticks, words: outcome(show.revenge) },
   ]

@@ -1,7 +1,11 @@
+import ./message { Message }
 import ./stage { least_width }
 
-test "captions fit, stay up long enough to read, and are all in the highlights" (seed: u16) {
-  afternoon = Show(seed)
+test "captions fit, stay up long enough to read, and are all in the highlights" (
+  seed: u16,
+  has_note: Bool,
+) {
+  afternoon = Show(seed, if has_note { Message("W".repeat(36)) } else { none })
   script = Script(afternoon)
   shown = script.highlights().map(tick => script.captions(tick))
   expect shown.all(both => max(both.narration.size, both.aside.size) <= least_width - 2)
@@ -15,21 +19,24 @@ test "captions fit, stay up long enough to read, and are all in the highlights" 
   }
 }
 
-test "nobody names the picture before the flood" (seed: u16) {
-  afternoon = Show(seed)
+test "nobody names the picture before the flood" (seed: u16, has_note: Bool) {
+  afternoon = Show(seed, if has_note { Message("zebra") } else { none })
+  secret = match afternoon.subject {
+    :portrait(animal) => animal.name
+    :note(_) => "ZEBRA"
+  }
+
   script = Script(afternoon)
   for tick in script.highlights() {
     both = script.captions(tick)
-    if tick < afternoon.reveal_tick() {
-      expect not (both.narration + both.aside).contains(afternoon.animal.name)
-    }
+    if tick < afternoon.reveal_tick() { expect not (both.narration + both.aside).contains(secret) }
   }
 
-  expect script.captions(afternoon.reveal_tick()).narration.contains(afternoon.animal.name)
+  expect script.captions(afternoon.reveal_tick()).narration.contains(secret)
 }
 
 test "the stones never repeat themselves, and most of them get a word in" {
-  said = Script(Show(each(0..4))).remarks
+  said = Script(Show(u32(each(0..4)))).remarks
   expect Set.of(said.map(remark => remark.words)).size == said.size
   expect Set.of(said.map(remark => remark.speaker)).size >= 6
 }

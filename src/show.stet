@@ -3,24 +3,24 @@ import random
 import ./actors
 import ./canvas { Canvas }
 import ./game { Game }
+import ./message { Message }
 import ./picture { hand_drawn }
-import ./portrait { Animal }
 import ./revenge { Revenge, march_ticks }
 import ./sideline { Mood, sideline_column }
 import ./stage { Stage }
+import ./subject { Subject }
 import ./surface
 import ./thaw { Thaw, flood_ticks }
 
-pub data Show { seed: Size, animal: Animal, game: Game, thaw: Thaw, revenge: Revenge }
+pub data Show { seed: u32, subject: Subject, game: Game, thaw: Thaw, revenge: Revenge }
 
-pub fn Show.new(seed: Size) -> Show {
+pub fn Show.new(seed: u32, message: Message? = none) -> Show {
   var rng = random.new(seed)
 
-  // Seed 1 is the walrus, and the next seeds go through the other animals.
-  animal = Animal.all[(seed - 1).floor_mod(Animal.all.size)]
+  about = Subject.choose(seed, message)
   revenge = Revenge.all[rng.below(Revenge.all.size)]
-  played = game.play(hand_drawn(animal.portrait(), edit rng), edit rng)
-  Show { seed, animal, thaw: Thaw(played, edit rng), game: played, revenge }
+  played = game.play(hand_drawn(about.picture(), edit rng), edit rng)
+  Show { seed, subject: about, thaw: Thaw(played, edit rng), game: played, revenge }
 }
 
 pub fn Show.reveal_tick(self) -> Size { @game.final_throw_tick + flood_ticks }
