@@ -8,6 +8,7 @@ import ./replay
 import ./script { Script }
 import ./show { Show }
 import ./stage { Stage, least_height, least_width }
+import ./ticket { Ticket }
 
 const program = "stones"
 
@@ -18,16 +19,22 @@ type ColorChoice = auto | always | off
 
 // A suspiciously bad curling match. Keep an eye on the puddles.
 data Options {
-  seed: u32 = 1,               // which match to play
+  seed: u32?,                  // which match to play (1 by default)
   message: Text?,              // have the stones draw this, in up to 36 characters
+  make_ticket: Bool,           // print a ticket that hides the message, to send to a friend
+  ticket: Text?,               // play the match on a friend's ticket
   wax: Bool,                   // go straight to the replay, with the wax showing
   speed: Pace = 1,             // play N times as fast
   color: ColorChoice = :auto,  // whether to use color
 }
+  where ticket is none or (seed is none and message is none),
+    "a ticket has its own seed and message",
+    not make_ticket or message is not none, "--make-ticket needs a --message"
 
 Options is cli.Cli {
   seed as "-s --seed N",
   message as "-m --message TEXT",
+  ticket as "-t --ticket CODE",
   wax as "-w --wax",
   speed as "--speed N",
   color as "--color"
@@ -82,15 +89,26 @@ fn present_replay(projector: Projector, show: Show) {
   )
 }
 
-fn chosen_show(options: Options) -> Show {
-  typed = options.message else return Show(options.seed)
-  Show(options.seed, Message(typed))
-}
+fn refuse(reason: LogLine) -> u8 { io.report(2, "stones: {reason}") }
 
 fn main() -> u8 {
   options = cli.read<Options>(program) catch e { return cli.report(e) }
-  show = chosen_show(options) catch e { return io.report(2, "stones: {e}") }
+  var seed = options.seed else 1, note: Message? = none
+  if options.ticket is some(code) {
+    ticket = Ticket.read(code) else return refuse("that ticket is torn. Was all of it copied?")
+    (seed, note) = (ticket.seed, ticket.message)
+  } else if options.message is some(typed) {
+    message = Message(typed) catch e { return refuse("{e}") }
+    if options.make_ticket {
+      Console.print(Ticket { seed, message }.code())
+      return 0
+    }
+
+    note = message
+  }
+
   projector = set_up(options)
+  show = Show(seed, note)
   if options.wax { present_replay(projector, show) } else { present(projector, show) }
   0
 }

@@ -46,3 +46,18 @@ test "a message is drawn, or refused with the reason" with scenarios {
     }
   })
 }
+
+test "a ticket plays the match that its writer saw" with scenarios {
+  with_program(() => {
+    code = run_command("-s 9 -m hello --make-ticket").stdout.trim()
+    expect not code.contains("hello")
+    expect run_command("--ticket {code}") == run_command("-s 9 -m hello")
+    expect run_command("--ticket {code[1..]}") == CommandResult {
+      exit_code: 2,
+      stderr: "stones: that ticket is torn. Was all of it copied?\n",
+    }
+
+    expect run_command("--ticket {code} -s 2").stderr.contains("a ticket has its own seed")
+    expect run_command("--make-ticket").stderr.contains("--make-ticket needs a --message")
+  })
+}

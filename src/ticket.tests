@@ -1,0 +1,21 @@
+table Word | text: Str {
+  name     | "Bob"
+  heart    | "<3"
+  shout    | "it's 5:30!"
+}
+
+test "a ticket reads back as it was written" (seed: u32, words: [Word; 3]) {
+  ticket = Ticket { seed, message: Message(words.map(word => word.text).join(" ")) }
+  expect Ticket.read(ticket.code()) == ticket
+  expect Ticket.read(" {ticket.code().upper_ascii()}\n") == ticket
+}
+
+test "a ticket with one wrong letter, or without its end, is refused" {
+  code = Ticket { seed: 7, message: Message("see you at the rink") }.code()
+  at = each(0..code.size)
+  expect Ticket.read(code[..at]) is none
+  for letter in "abcdefghijklmnopqrstuvwxyz234567!".chars {
+    typo = "{code[..at]}{letter}{code[at + 1..]}"
+    if typo != code { expect Ticket.read(typo) is none }
+  }
+}
