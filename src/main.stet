@@ -3,12 +3,11 @@ import cli
 import io
 import terminal
 import ./message { Message }
-import ./projector { Pace, Projector, Reel }
-import ./replay
-import ./script { Script }
+import ./projector { Pace, Projector }
 import ./show { Show }
 import ./stage { Stage, least_height, least_width }
 import ./ticket { Ticket }
+import ./usher { Usher }
 
 const program = "stones"
 
@@ -24,6 +23,7 @@ data Options {
   make_ticket: Bool,           // print a ticket that hides the message, to send to a friend
   ticket: Text?,               // play the match on a friend's ticket
   wax: Bool,                   // go straight to the replay, with the wax showing
+  no_questions: Bool,          // don't stop for a guess, or ask what to watch next
   speed: Pace = 1,             // play N times as fast
   color: ColorChoice = :auto,  // whether to use color
 }
@@ -68,27 +68,6 @@ fn room() -> (Int, Int) {
   (columns - 1, rows - 1)
 }
 
-fn present(projector: Projector, show: Show) {
-  script = Script(show)
-  reel = Reel { from: 0, to: show.last_tick(), ticks_per_frame: 4, highlights: script.highlights() }
-  projector.run(reel, tick => (show.frame(projector.stage, tick), script.captions(tick)))
-}
-
-fn present_replay(projector: Projector, show: Show) {
-  game = show.game
-  reel = Reel {
-    from: game.ends[0].first_tick,
-    to: game.tape.last_tick(),
-    ticks_per_frame: 7,
-    highlights: replay.highlights(game),
-  }
-
-  projector.run(
-    reel,
-    tick => (replay.frame(game, projector.stage, tick), replay.captions(game, tick)),
-  )
-}
-
 fn refuse(reason: LogLine) -> u8 { io.report(2, "stones: {reason}") }
 
 fn main() -> u8 {
@@ -107,8 +86,8 @@ fn main() -> u8 {
     note = message
   }
 
-  projector = set_up(options)
-  show = Show(seed, note)
-  if options.wax { present_replay(projector, show) } else { present(projector, show) }
+  input = if options.no_questions { none } else { some(io.stdin()) }
+  var usher = Usher { projector: set_up(options), input }
+  usher.host(Show(seed, note), options.wax) catch e { return io.report(1, "stones: {e}") }
   0
 }

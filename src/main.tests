@@ -17,7 +17,7 @@ test "a pipe gets the story as plain stills, and the same ones each time" with s
 
 test "a terminal gets an animation that fits it" with scenarios {
   with_program(() => {
-    process = start_command("--speed 20", has_terminal: true)
+    process = start_command("--speed 20 --no-questions", has_terminal: true)
     expect process.wait_for_exit(1m) == 0
     frames = process.terminal_output().split_text("\u{1b}[H").list()
     expect frames.size > 50
@@ -59,5 +59,40 @@ test "a ticket plays the match that its writer saw" with scenarios {
 
     expect run_command("--ticket {code} -s 2").stderr.contains("a ticket has its own seed")
     expect run_command("--make-ticket").stderr.contains("--make-ticket needs a --message")
+  })
+}
+
+test "the match waits for a guess before the final stone, and judges it afterward" with scenarios {
+  with_program(() => {
+    process = start_command("--speed 20", has_terminal: true)
+    expect process.wait_for_exit(1m) is none
+    expect process.terminal_output().contains("What are they drawing?")
+    expect not process.terminal_output().contains("The final stone")
+
+    process.type_text("a walrus\n")
+    expect process.wait_for_exit(1m) is none
+    expect process.terminal_output().contains("That was match 1. You guessed it!")
+    process.type_text("q\n")
+    expect process.wait_for_exit(1s) == 0
+  })
+}
+
+test "the menu replays, moves on, takes a message and survives nonsense" with scenarios {
+  with_program(() => {
+    run = run_command("", input: "a hat\nr\nwhat\nm ~\nm\nn\n\nm hi mum\n")
+    expect run.exit_code == 0
+    var rest = run.stdout[..]
+    for expected in [
+      "You guessed wrong",
+      "The replay, with the wax showing.",
+      "can't find that in the rule book",
+      "Sorry, the stones can't draw \"~\"",
+      "Sorry, the message is blank",
+      "octopus",
+      "That was match 2. The stones thank you",
+      "It is a message for you: HI MUM",
+    ] {
+      rest = rest.cut_text(expected).1 else panic("missing: {expected}")
+    }
   })
 }

@@ -36,7 +36,16 @@ pub fn Projector.run(self, reel: Reel, draw: fn(Size) -> (Canvas, Captions)) {
   @project(draw(reel.to))
 }
 
-fn Projector.project(self, take frame: (Canvas, Captions)) {
+// Changes the captions of the frame that was printed last. Stills don't repeat the picture.
+pub fn Projector.prompt(self, backdrop: Canvas, captions: Captions) {
+  if @is_animated {
+    @project((backdrop, captions))
+  } else {
+    Console.print("{captions.narration}\n{captions.aside}")
+  }
+}
+
+pub fn Projector.project(self, take frame: (Canvas, Captions)) {
   lines = captioned(@stage, frame.0, frame.1).lines(@has_color)
   if @is_animated {
     Console.print(to_top_left + lines.join("{clear_rest_of_line}\n") + clear_below)

@@ -32,3 +32,33 @@ pub fn Subject.finishing_touch(self, stone: Str) -> Text {
     :note(_) => "{stone} is the wax seal. The umpire disallows the point, for passing notes."
   }
 }
+
+pub fn Subject.verdict(self, guess: Str) -> Str {
+  said = guess.lower_ascii()
+  (answer, near_misses) = match self {
+    :portrait(animal) => (copy animal.name, ["umpire", "ref", "face", "portrait"])
+    :note(note) => (note.text.lower_ascii(), ["message", "note", "letter", "word"])
+  }
+
+  if said.is_blank() { return "The stones thank you for not telling." }
+  if mentions(said, answer) { return "You guessed it! Agnes wants to know who talked." }
+  if near_misses.any(word => said.contains(word)) {
+    return "You were close. Dougal nearly fainted."
+  }
+
+  "You guessed wrong, but so did the ducks."
+}
+
+// Only whole words count, so that "a bowl" isn't an owl.
+fn mentions(said: Str, answer: Str) -> Bool {
+  words = " {said.trim_chars(punctuation).words().list().join(" ")} "
+  words.contains(" {answer.trim_chars(punctuation)} ")
+}
+
+const punctuation = ascii_set(" .,!?\"")
+
+expect Subject.portrait(:owl).verdict("An OWL?").starts_with("You guessed it")
+expect Subject.portrait(:owl).verdict("a bowl").starts_with("You guessed wrong")
+expect Subject.portrait(:owl).verdict("the umpire").starts_with("You were close")
+expect Subject.note(Message("hi bob!")).verdict("hi  Bob").starts_with("You guessed it")
+expect Subject.note(Message("?")).verdict("a hat").starts_with("You guessed wrong")

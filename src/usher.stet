@@ -1,0 +1,111 @@
+// Takes a spectator through the afternoon: the match, a guess, and what to watch next.
+import io
+import ./message { Message }
+import ./projector { Projector, Reel }
+import ./replay
+import ./script { Captions, Script }
+import ./show { Show }
+
+// `input` is none if the spectator isn't to be asked anything, or has no more to say.
+pub data Usher { projector: Projector, input: io.Reader? }
+
+const guess_prompt = Captions {
+  narration: "One stone to go. Those lines can't be an accident. What are they drawing?",
+  aside: "Type a guess, or just press Enter.",
+}
+
+const menu = "Type r (replay with the wax), n (next match), m and a message, or q (quit)."
+
+type Choice = replay | next_match | smuggle(Text) | quit
+
+fn parse_choice(line: Str) -> Choice? {
+  (word, rest) = line.trim().cut(' ')
+  match (word.lower_ascii()[..], rest) {
+    ("r" | "replay", none) => :replay
+    ("n" | "next", none) => :next_match
+    ("m" | "message", _) => :smuggle(rest else "")
+    ("" | "q" | "quit", none) => :quit
+    else => none
+  }
+}
+
+pub fn Usher.host(edit self, take first: Show, starts_with_replay: Bool) {
+  var show = first, is_replay = starts_with_replay
+  loop {
+    remark = if is_replay { @play_replay(show) } else { @play_match(show) }
+    next = @ask_what_next(show, is_replay, remark) else return
+    (show, is_replay) = take next
+  }
+}
+
+// Returns the show to play next, and whether as a replay, or none to stop.
+fn Usher.ask_what_next(edit self, show: Show, was_replay: Bool, remark: Str) -> (Show, Bool)? {
+  stage = @projector.stage
+  backdrop = if was_replay {
+    replay.frame(show.game, stage, show.game.tape.last_tick())
+  } else {
+    show.frame(stage, show.last_tick())
+  }
+
+  var narration: Text = remark
+  loop {
+    if @input is none { return none }
+    @projector.prompt(backdrop, Captions { narration, aside: menu })
+    match parse_choice(try @read_line()) {
+      some(:replay) => return (show, true)
+      some(:next_match) => return (Show(show.seed +% 1), false)
+      some(:smuggle(typed)) => {
+        note = Message(typed) catch e {
+          narration = "Sorry, {e}"
+          continue
+        }
+
+        return (Show(show.seed, note), false)
+      }
+      some(:quit) => return none
+      none => narration = "The umpire can't find that in the rule book."
+    }
+  }
+}
+
+// Returns what to say about the spectator's guess.
+fn Usher.play_match(edit self, show: Show) -> Text {
+  script = Script(show)
+  stage = @projector.stage
+  pause = show.game.final_throw_tick - 1
+  build_up = Reel { from: 0, to: pause, ticks_per_frame: 4, highlights: script.highlights() }
+  @projector.run(build_up, tick => (show.frame(stage, tick), script.captions(tick)))
+
+  if @input is not none { @projector.project((show.frame(stage, pause), guess_prompt)) }
+  guess = @read_line() else ""
+
+  finale = Reel { ..build_up, from: pause + 1, to: show.last_tick(), ticks_per_frame: 3 }
+  @projector.run(finale, tick => (show.frame(stage, tick), script.captions(tick)))
+  "That was match {show.seed}. {show.subject.verdict(guess)}"
+}
+
+fn Usher.play_replay(self, show: Show) -> Text {
+  game = show.game
+  reel = Reel {
+    from: game.ends[0].first_tick,
+    to: game.tape.last_tick(),
+    ticks_per_frame: 7,
+    highlights: replay.highlights(game),
+  }
+
+  @projector.run(
+    reel,
+    tick => (replay.frame(game, @projector.stage, tick), replay.captions(game, tick)),
+  )
+  "Every line was a stone's own path. The umpire has asked to keep the tape."
+}
+
+fn Usher.read_line(edit self) -> Text? {
+  edit reader = @input else return none
+  line = reader.read_line() else {
+    @input = none
+    return none
+  }
+
+  line.utf8_lossy()
+}
