@@ -50,6 +50,7 @@ spec fn keeps_secret(traces: [Trace], level: Int) -> Bool {
 
 pub fn Thaw.new(game: Game, edit rng: Rng) -> Thaw {
   claim identical(result.traces.map(trace => trace.mark), game.tape.wax)
+  claim result.final_throw_tick == game.final_throw_tick
 
   last_run = game.tape.snapshots[game.final_throw_tick..]
   terrain = Terrain {

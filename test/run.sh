@@ -1,0 +1,25 @@
+#!/bin/sh
+# Runs the built program as a spectator would, and with the largest inputs that it takes.
+set -e
+
+printf 'a walrus\nr\nq\n' | "$PROGRAM" > match.txt
+grep -q 'portrait of the umpire as a walrus' match.txt
+grep -q 'You guessed it' match.txt
+grep -q 'The replay, with the wax showing' match.txt
+
+# Another process plays the same match from the same seed.
+printf 'a walrus\nr\nq\n' | "$PROGRAM" --seed 1 | cmp - match.txt
+
+# W has the most strokes of any letter.
+longest=WWWWWWWWWWWWWWWWWWWWWWWWWWWWWWWWWWWW
+ticket=$("$PROGRAM" --seed 4294967295 --message $longest --make-ticket)
+"$PROGRAM" --ticket "$ticket" --no-questions | grep -c "a message for you: $longest" > /dev/null
+
+# A guess may be any length, and needn't be text.
+head -c 5000000 /dev/zero | tr '\0' '\377' | "$PROGRAM" > noise.txt
+grep -q 'You guessed wrong' noise.txt
+
+status=0
+"$PROGRAM" --message "${longest}W" 2> refused.txt || status=$?
+test $status = 2
+grep -q 'can carry 36 characters' refused.txt
