@@ -15,3 +15,17 @@
 5. The same seed and message always give the same match.
 6. My friend gets the message that I wrote, and can't read it before the flood. A message that can't
    be drawn is refused, never cut short.
+
+## Other rules
+- Seeds go through six portraits in turn, starting with the walrus at 1, which is the default. The
+  seed also picks the throws, the thaw, the commentary and one of four revenges.
+- Each stone has its own weight, size of swerve and taste for collisions, as well as its own lines.
+- The boards count as a collision, and sweeping turns a stone far more sharply than it does in life.
+- An end is worth one point, to the team that's nearest the button if it's in the house. The final
+  stone always stops on the button, and the umpire never counts it.
+- The ice melts last over the giveaways, so the island's outline hints at where they are.
+- A message is drawn in capitals, on up to three lines. Words are split only if nothing else fits.
+- A ticket is scrambled, not encrypted. Anyone with the program can play it.
+- At the menu, an empty line quits. Once the input ends, nothing more is asked.
+- A terminal that's too small gets stills, and a note on standard error. Its size is read once.
+- A bad option, message or ticket exits with 2, and input that can't be read exits with 1.
