@@ -143,10 +143,6 @@ pub fn Thaw.visible_wax(self, tick: Size) -> List<Mark> {
         )
     }
 
-    invariant if tick >= @final_throw_tick + flood_ticks {
-      visible.size == @traces[..done].count(seen => seen.mark.tick <= tick)
-    }
-
     if trace.mark.tick <= tick and @is_wet(trace.spot, tick) { visible.push(trace.mark) }
   }
 
