@@ -46,7 +46,8 @@ off its line leaves the rest for another.
 - Every bit of wax on the tape is one step that a stone took.
 - The wax that the thaw hands over for drawing is wax from the tape. Before the final throw, that's
   at most a third of it, and at most a twentieth of the giveaways, such as a face or a message's
-  letters. After the flood, it's all that has been laid. Which strokes are giveaways was judged by eye.
+  letters. After the flood, it's as much as has been laid. Which strokes are giveaways was judged
+  by eye.
 
 **Only tested**
 - The frames show wax only under water and only where a stone went, and the replay ends with the
