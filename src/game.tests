@@ -7,9 +7,13 @@ test "the stones draw the whole picture, and nothing else" (animal: Animal, seed
   expect_faithful(picture, played)
 }
 
+fn recording(played: Game) -> List<(Stones, [StoneId?; stone_count], Orders)> {
+  played.tape.snapshots.map(sheet => (sheet.stones, sheet.knocks, sheet.orders))
+}
+
 test "a seed gives the same match every time, and another seed gives another" {
   (_, first) = portrait_game(:walrus, 5)
-  expect portrait_game(:walrus, 5).1.tape.snapshots == first.tape.snapshots
+  expect recording(portrait_game(:walrus, 5).1) == recording(first)
   expect portrait_game(:walrus, 6).1.tape.wax != first.tape.wax
 }
 

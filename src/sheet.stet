@@ -1,7 +1,8 @@
 // The sheet of ice, one tick at a time. Orders are the only way to affect it, and they can't move a
 // stone that's in play except through a broom.
-import ./geometry { Heading, Point, direction, distance, full_turn, is_on_rink, point }
-import ./stone { Spin, Stone, Sweep, are_touching, max_sweep }
+import ./geometry { Heading, Point, distance, point }
+import ./laws { bounces, glides, is_lawful, is_swept, runs_into }
+import ./stone { Spin, Stone, Sweep, are_touching }
 
 pub const stone_count = 8
 pub const broom_count = 4
@@ -47,7 +48,7 @@ fn sweep_for(id: StoneId, at: Point, brooms: [Broom; broom_count]) -> Sweep? {
 
 // Where a stone gets to in this tick, before any collision.
 fn moved(id: StoneId, before: Stone?, orders: Orders) -> Stone? {
-  claim obeys(id, before, result, orders, false)
+  claim glides(id, before, result, orders)
 
   stone = before else {
     throw = try orders.throw
@@ -61,7 +62,10 @@ fn moved(id: StoneId, before: Stone?, orders: Orders) -> Stone? {
 
 // The first stone that this one is running into, or that's running into it.
 fn first_contact(stones: Stones, id: StoneId) -> StoneId? {
-  claim if result is some(other) { touches(stones, id, other) }
+  claim if result is some(other) { runs_into(stones, id, other) }
+  claim if result is none {
+    every other in 0..stone_count { not runs_into(stones, id, other) }
+  }
 
   stone = try stones[id]
   for other_id in 0..stone_count {
@@ -80,22 +84,20 @@ fn partner(stones: Stones, id: StoneId) -> StoneId? {
   if first_contact(stones, other) == id { other } else { none }
 }
 
-fn bounced(stones: Stones, id: StoneId) -> Stone? {
-  claim stays_put(stones[id], result)
-  claim identical(result, stones[id]) or is_in_contact(stones, id)
+fn bounced(stones: Stones, id: StoneId, knock: StoneId?) -> Stone? {
+  claim bounces(stones, id, knock, result)
 
   stone = try stones[id]
-  if partner(stones, id) is some(other_id) and stones[other_id] is some(other) {
-    return stone.knocked_by(other)
-  }
-
-  if stone.is_moving() and not is_on_rink(stone.at) { stone.rebounded() } else { stone }
+  if knock is some(other_id) and stones[other_id] is some(other) { return stone.knocked_by(other) }
+  if stone.is_hitting_boards() { stone.rebounded() } else { stone }
 }
 
 pub data Snapshot {
   stones: Stones = [none; stone_count],
   // What each stone collided with in the tick that led here.
   knocks: [StoneId?; stone_count] = [none; stone_count],
+  // The stones as they were just before those collisions.
+  arrivals: ProofOnly<Stones> = proof_only([none; stone_count]),
   orders: Orders,
 }
 
@@ -105,24 +107,18 @@ pub fn Snapshot.next(self, orders: Orders) -> Snapshot {
 
   var glided: Stones = [none; stone_count]
   for id in 0..stone_count {
-    invariant every done in 0..id { obeys(done, @stones[done], glided[done], orders, false) }
+    invariant every done in 0..id { glides(done, @stones[done], glided[done], orders) }
 
     glided[id] = moved(id, @stones[id], orders)
   }
 
-  var next = Snapshot { orders }
+  var next = Snapshot { arrivals: proof_only(glided), orders }
   for id in 0..stone_count {
-    invariant every done in 0..id { stays_put(glided[done], next.stones[done]) }
-    invariant every done in 0..id {
-      identical(next.stones[done], glided[done]) or is_in_contact(glided, done)
-    }
+    invariant every done in 0..id { next.knocks[done] == partner(glided, done) }
+    invariant every done in 0..id { bounces(glided, done, next.knocks[done], next.stones[done]) }
 
-    next.stones[id] = bounced(glided, id)
     next.knocks[id] = partner(glided, id)
-  }
-
-  prove every id in 0..stone_count {
-    if is_in_contact(glided, id) { is_in_contact(next.stones, id) }
+    next.stones[id] = bounced(glided, id, next.knocks[id])
   }
 
   next
@@ -142,57 +138,4 @@ pub fn Snapshot.neighbor(self, id: StoneId) -> StoneId? {
   }
 
   nearest
-}
-
-// The laws of the game, for one stone over one tick. It enters play only at the hack, and leaves
-// only when it's at rest. In between, it slides one step along the course that its curl and a broom
-// give it, and keeps that course unless it has hit something.
-pub spec fn is_lawful(before: Snapshot, after: Snapshot, id: StoneId) -> Bool {
-  obeys(id, before.stones[id], after.stones[id], after.orders, is_in_contact(after.stones, id))
-}
-
-spec fn obeys(id: StoneId, before: Stone?, after: Stone?, orders: Orders, has_hit: Bool) -> Bool {
-  was = before else return if after is some(thrown) { identical(thrown.at, hack) } else { true }
-  now = after else return was.speed == 0
-  if was.speed == 0 {
-    return identical(now.at, was.at) and (has_hit or now.speed == 0)
-  }
-
-  slides(was, now, 0, has_hit) or any broom in orders.brooms {
-    broom.brushing is some(brushing)
-      and brushing.stone == id
-      and distance(broom.at, was.at) <= broom_reach
-      and slides(was, now, brushing.sweep, has_hit)
-  }
-}
-
-spec fn is_in_contact(stones: Stones, id: StoneId) -> Bool {
-  (stones[id] is some(stone) and not is_on_rink(stone.at))
-    or any other in 0..stone_count { touches(stones, id, other) }
-}
-
-spec fn stays_put(before: Stone?, after: Stone?) -> Bool {
-  was = before else return after is none
-  after is some(now) and identical(now.at, was.at) and now.spin == was.spin
-}
-
-spec fn slides(was: Stone, now: Stone, sweep: Int, has_hit: Bool) -> Bool {
-  course = (was.heading + was.spin.curl + sweep).floor_mod(full_turn)
-  -max_sweep <= sweep <= max_sweep
-    and identical(now.at, was.at + direction(course) * was.pace())
-    and now.spin == was.spin
-    and (has_hit or (now.heading == course and now.speed < was.speed))
-}
-
-spec fn touches(stones: Stones, id: StoneId, other_id: StoneId) -> Bool {
-  other_id != id
-    and stones[id] is some(stone)
-    and stones[other_id] is some(other)
-    and are_touching(stone.at, other.at)
-}
-
-spec fn is_swept(id: StoneId, at: Point, brooms: [Broom; broom_count], sweep: Sweep) -> Bool {
-  any broom in brooms {
-    broom.brushing == Brushing { stone: id, sweep } and distance(broom.at, at) <= broom_reach
-  }
 }

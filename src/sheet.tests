@@ -50,3 +50,21 @@ test "a pile-up makes no energy, and comes to rest on the rink" (headings: [Head
     stone => stone is some(resting) and min(resting.at.x, resting.at.y) > -2.0
   )
 }
+
+test "stones that touch without closing go on as if they were alone" {
+  (heading, speed) = each((0, 0), (0, 900), (9000, 800), (0, 800))
+  stones = [stone_at(50.0, 50.0, 18_000, each(0, 500)), stone_at(55.0, 50.0, heading, speed)]
+  sheet = sheet_with(stones).next(idle)
+  expect sheet.knocks.all(knock => knock is none)
+  for id, stone in stones { expect sheet.stones[id] == stone.glided(none) }
+}
+
+test "the boards only turn a stone that's heading into them" {
+  (x, y, inward) =
+    each((-0.9, 50.0, 500), (220.9, 50.0, 18_500), (99.0, -0.9, 9500), (99.0, 100.9, 27_500))
+  leaving = stone_at(x, y, inward, 300)
+  expect sheet_with([leaving]).next(idle).stones[0] == leaving.glided(none)
+
+  hitting = stone_at(x, y, (inward + 18_000) % 36_000, 300)
+  expect sheet_with([hitting]).next(idle).stones[0]?.heading == (inward - 1015).floor_mod(36_000)
+}

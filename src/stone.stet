@@ -65,6 +65,13 @@ pub fn Stone.knocked_by(self, other: Stone) -> Stone {
   @with_velocity(@velocity() + line * (other.velocity() - @velocity()).dot(line))
 }
 
+// A stone that's against the boards has no more to do with them once it's heading back in.
+pub fn Stone.is_hitting_boards(self) -> Bool {
+  velocity = @velocity()
+  @is_moving()
+    and (is_outward(velocity.x, @at.x, rink_length) or is_outward(velocity.y, @at.y, rink_width))
+}
+
 // Turns back whatever part of the stone's motion is taking it into the boards.
 pub fn Stone.rebounded(self) -> Stone {
   velocity = @velocity()
@@ -73,8 +80,12 @@ pub fn Stone.rebounded(self) -> Stone {
   )
 }
 
+fn is_outward(speed: F64, position: F64, limit: F64) -> Bool {
+  if speed < 0.0 { position <= 0.0 } else { speed > 0.0 and position >= limit }
+}
+
 fn inward(speed: F64, position: F64, limit: F64) -> F64 {
-  if position <= 0.0 { speed.abs() } else if position >= limit { -speed.abs() } else { speed }
+  if is_outward(speed, position, limit) { -speed } else { speed }
 }
 
 fn Stone.with_velocity(self, velocity: Point) -> Stone {

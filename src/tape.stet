@@ -1,6 +1,7 @@
 // The recording of a match. The show and the replay both play it, and it's the only source of wax.
 import ./geometry { Point }
-import ./sheet { Ink, Orders, Snapshot, StoneId, is_lawful, stone_count }
+import ./laws { is_lawful }
+import ./sheet { Ink, Orders, Snapshot, StoneId, stone_count }
 
 // The wax that one stone left in one tick.
 pub data Mark { tick: Size, stone: StoneId, from: Point, to: Point, ink: Ink }
