@@ -4,6 +4,9 @@ import ./game { Game }
 import ./geometry { Point, distance }
 import ./picture { Picture, hand_drawn }
 import ./portrait { Animal }
+import ./revenge { Revenge }
+import ./sheet { Ink }
+import ./show { Show }
 
 pub fn portrait_game(animal: Animal, seed: Int) -> (Picture, Game) {
   var rng = random.new(seed)
@@ -27,10 +30,21 @@ fn square_of(at: Point) -> (Int, Int) {
   ((at.x / 4.0).floor().to_int_clamped(), (at.y / 4.0).floor().to_int_clamped())
 }
 
-// A dot of an 80-column terminal is about 1.5 wide, so neither a gap nor a stray can be more.
+// What the stones of a show were meant to draw. This repeats the show's first random choices.
+pub fn intended_picture(afternoon: Show) -> Picture {
+  var rng = random.new(afternoon.seed)
+  _ = rng.below(Revenge.all.size)
+  hand_drawn(afternoon.subject.picture(), edit rng)
+}
+
+// A dot of an 80-column terminal is about 1.5 wide, so neither a gap nor a stray can be more. The
+// inks are compared separately, since the thaw only hides the wax that's marked as a giveaway.
 pub fn expect_faithful(picture: Picture, played: Game) {
-  wanted = picture.flat_map(stroke => stroke.path)
-  drawn = played.tape.wax.flat_map(mark => [mark.from, mark.to])
-  expect all_near(drawn, wanted, 1.5)
-  expect all_near(wanted, drawn, 1.5)
+  for ink in Ink.all {
+    wanted = picture.filter(stroke => stroke.ink == ink).flat_map(stroke => stroke.path)
+    drawn = played.tape.wax.filter(mark => mark.ink == ink).flat_map(mark => [mark.from, mark.to])
+    expect not drawn.is_empty()
+    expect all_near(drawn, wanted, 1.5)
+    expect all_near(wanted, drawn, 1.5)
+  }
 }

@@ -14,6 +14,9 @@ pub type Picture = List<Stroke>
 // The distance between neighboring points of a stroke.
 pub const spacing = 0.5
 
+// A dot of an 80-column terminal is about this wide, so wax that's any farther off would show.
+pub const max_stray = 1.5
+
 const samples = 24
 
 // A smooth line through the knots (a Catmull-Rom spline). If it ends where it began, it's a loop.

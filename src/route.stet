@@ -2,7 +2,7 @@
 // really happens, and the route gives up if the stone ends up anywhere else.
 import math { tau }
 import ./geometry { Point, distance, heading_of, is_on_rink, point, turn_between }
-import ./picture { Path, Stroke, evenly_spaced, length, spacing }
+import ./picture { Path, Stroke, evenly_spaced, length, max_stray, spacing }
 import ./sheet { Ink }
 import ./stone { Stone, Sweep, max_sweep }
 
@@ -61,6 +61,11 @@ pub fn Route.follow(edit self, stone: Stone) -> Move? {
   is_drawing = nearest >= @stroke_start
   stray = max(distance(stone.at, @path[@reached]), distance(next, @path[nearest]))
   if stray > if is_drawing { tolerance } else { lead_in_tolerance } { return none }
+
+  // A fast stone's first step can begin well short of the stroke, and then it has to come again.
+  if is_drawing and distance(stone.at, @path[max(@reached, @stroke_start)]) > max_stray {
+    return none
+  }
 
   @reached = nearest
   Move { sweep, crayon: if is_drawing { @ink } else { none } }

@@ -1,3 +1,5 @@
+import ./fixtures { expect_faithful, intended_picture }
+
 const small = Stage.within(79, 23)
 
 fn text_at(afternoon: Show, tick: Size) -> Text {
@@ -35,4 +37,20 @@ test "the islands get a duck each, besides the four on the water" {
   afternoon = Show { ..Show(1), revenge: :islands }
   end = text_at(afternoon, afternoon.last_tick())
   expect end.count("\\_o<") + end.count(">o_/") == 7 + 4
+}
+
+test "a show's stones draw its own subject" (seed: u32, has_note: Bool) {
+  afternoon = Show(seed, if has_note { Message("Pub at 8?") } else { none })
+  expect_faithful(intended_picture(afternoon), afternoon.game)
+}
+
+test "a fast stone doesn't start its line early" {
+  new_job = Message("Congratulations on your new job Sam!")
+  afternoon = if each(true, false) {
+    Show(each(75, 117, 159), new_job)
+  } else {
+    Show(each(324, 334))
+  }
+
+  expect_faithful(intended_picture(afternoon), afternoon.game)
 }
