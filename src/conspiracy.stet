@@ -5,6 +5,7 @@ import random { Rng }
 import ./cast { player }
 import ./crew { Crew }
 import ./geometry { Point, distance, distance_to_boards, point }
+import ./likeness { has_point, is_beside, is_part_of }
 import ./picture { Picture, Stroke, length }
 import ./route { Move, Route, sweep_toward }
 import ./sheet { Snapshot, StoneId, button, house_radius, stone_count }
@@ -17,7 +18,27 @@ type Errand =
   // The stone is heading for a spot where it will clip a resting one.
   | charging(StoneId, Point)
 
-pub type Conspiracy { undrawn: Picture, errands: List<Errand>, rng: Rng }
+pub type Conspiracy {
+  pub readonly picture: ProofOnly<Picture>,
+  undrawn: Picture,
+  errands: List<Errand>,
+  rng: Rng,
+}
+  claim every stroke in @undrawn { is_part_of(@picture, stroke.ink, stroke.path) }
+  claim every errand in @errands { keeps_to(errand, @picture) }
+
+spec fn keeps_to(errand: Errand, picture: [Stroke]) -> Bool {
+  if errand is :drawing(route) { is_part_of(picture, route.ink, route.stroke()) } else { true }
+}
+
+// A stone only presses its crayon for a swept step that starts and ends beside the picture.
+pub spec fn is_on_line(move: Move, before: Stone?, picture: [Stroke]) -> Bool {
+  ink = move.crayon else return true
+  stone = before else return false
+  move.sweep is not none
+    and is_beside(picture, ink, stone.at)
+    and is_beside(picture, ink, stone.glided(move.sweep).at)
+}
 
 // For this many ticks, a throw looks like an honest shot.
 const innocent_ticks = 18
@@ -35,7 +56,14 @@ const worthwhile_length = 20.0
 const nothing = Move { sweep: none, crayon: none }
 
 pub fn Conspiracy.new(take picture: Picture, take rng: Rng) -> Conspiracy {
-  Conspiracy { undrawn: picture, errands: List.filled(stone_count, Errand.coasting(0)), rng }
+  claim identical(result.picture, old picture)
+
+  Conspiracy {
+    picture: proof_only(picture),
+    undrawn: picture,
+    errands: List.filled(stone_count, Errand.coasting(0)),
+    rng,
+  }
 }
 
 pub fn Conspiracy.has_strokes_to_give(self) -> Bool { not @undrawn.is_empty() }
@@ -44,6 +72,12 @@ pub fn Conspiracy.note_throw(edit self, id: StoneId) { @errands[id] = :coasting(
 
 // What one stone wants from its sweeper and its crayon in the next tick.
 pub fn Conspiracy.next_move(edit self, id: StoneId, sheet: Snapshot, crew: Crew) -> Move {
+  claim identical(@picture, old @picture)
+  claim is_on_line(result, sheet.stones[id], @picture)
+  claim if result.crayon is not none {
+    sheet.stones[id] is some(stone) and stone.is_moving() and crew.can_reach(id, stone.at)
+  }
+
   stone = sheet.stones[id] else return nothing
   if not stone.is_moving() or sheet.knocks[id] is not none or not crew.can_reach(id, stone.at) {
     @give_up(id)
@@ -58,6 +92,8 @@ pub fn Conspiracy.next_move(edit self, id: StoneId, sheet: Snapshot, crew: Crew)
 }
 
 fn Conspiracy.pursue_errand(edit self, id: StoneId, stone: Stone, sheet: Snapshot) -> Move? {
+  claim if result is some(move) { is_on_line(move, stone, @picture) }
+
   match edit @errands[id] {
     :drawing(route) => route.follow(stone)
     :charging(victim, spot) => {
@@ -83,6 +119,8 @@ fn shun_the_house(stone: Stone) -> Move {
 }
 
 fn Conspiracy.choose_errand(edit self, id: StoneId, stone: Stone, sheet: Snapshot) -> Errand {
+  claim keeps_to(result, @picture)
+
   charge = @plan_charge(stone, sheet)
   if charge is some(errand) and @rng.below(100) < player(id).temper { return errand }
   if @take_stroke(stone, player(id).flourish) is some(route) { return :drawing(route) }
@@ -91,6 +129,8 @@ fn Conspiracy.choose_errand(edit self, id: StoneId, stone: Stone, sheet: Snapsho
 
 // Picks a resting stone, and a glancing blow that will send it toward the next stroke.
 fn Conspiracy.plan_charge(self, stone: Stone, sheet: Snapshot) -> Errand? {
+  claim result is not some(:drawing(_))
+
   for victim in 0..stone_count {
     target = sheet.stones[victim] else continue
     gap = target.at - stone.at
@@ -108,9 +148,31 @@ fn Conspiracy.plan_charge(self, stone: Stone, sheet: Snapshot) -> Errand? {
 data Offer { index: Size, route: Route, cost: F64 }
 
 fn Conspiracy.take_stroke(edit self, stone: Stone, flourish: F64) -> Route? {
+  claim if result is some(route) { is_part_of(@picture, route.ink, route.stroke()) }
+
+  chosen = try best_offer(@undrawn, stone, flourish)
+  _ = @undrawn.remove(chosen.index)
+  chosen.route
+}
+
+// The route draws the stroke that it's offered for, in one direction or the other.
+spec fn is_fair(offer: Offer, strokes: [Stroke]) -> Bool {
+  stroke = strokes.get(offer.index) else return false
+  offer.route.ink == stroke.ink
+    and (every at in offer.route.stroke() { has_point(stroke.path, at) })
+    and (every at in stroke.path { has_point(offer.route.stroke(), at) })
+}
+
+fn best_offer(strokes: [Stroke], stone: Stone, flourish: F64) -> Offer? {
+  claim if result is some(offer) { is_fair(offer, strokes) }
+
   var best: Offer? = none
-  for index, stroke in @undrawn {
+  for index, stroke in strokes {
+    invariant if best is some(offer) { is_fair(offer, strokes) }
+
     for way in [stroke, Stroke { ..stroke, path: stroke.path.reversed() }] {
+      invariant if best is some(offer) { is_fair(offer, strokes) }
+
       // A route is costly to work out, and can't be shorter than a straight line.
       to_beat = best?.cost else F64.infinity()
       spare = stone.range() - min(length(way.path), worthwhile_length)
@@ -123,9 +185,7 @@ fn Conspiracy.take_stroke(edit self, stone: Stone, flourish: F64) -> Route? {
     }
   }
 
-  chosen = try best
-  _ = @undrawn.remove(chosen.index)
-  chosen.route
+  best
 }
 
 fn reluctance(stroke: Stroke) -> F64 {

@@ -1,6 +1,8 @@
 // The sweepers, who run after whichever stones are moving.
 import ./geometry { Point, direction, distance, point, rink_length, rink_width }
-import ./sheet { Broom, Brushing, StoneId, Stones, broom_count, broom_reach, hack, stone_count }
+import ./sheet {
+  Broom, Brushing, StoneId, Stones, broom_count, broom_reach, delivers, hack, stone_count,
+}
 import ./stone { Stone, Sweep }
 
 // In units per tick.
@@ -66,6 +68,14 @@ pub fn Crew.can_reach(self, id: StoneId, at: Point) -> Bool {
 // Does the sweeping that each stone wants. A sweeper keeps to the outside of a turn, which is why
 // the stones seem to be swerving away.
 pub fn Crew.brush(edit self, sweeps: [Sweep?; stone_count]) -> [Broom; broom_count] {
+  claim every id in 0..stone_count {
+    every at: Point {
+      if sweeps[id] is some(sweep) and (old self).can_reach(id, at) {
+        delivers(result, id, at, sweep)
+      }
+    }
+  }
+
   var brooms = [Broom { at: hack }; broom_count]
   for index, edit sweeper in @sweepers {
     brooms[index].at = sweeper.at

@@ -1,9 +1,11 @@
 // Plays a whole match: as many ends as the picture takes, and then one last stone.
 import random { Rng }
 import ./cast { Team, player }
-import ./conspiracy { Conspiracy }
+import ./conspiracy { Conspiracy, is_on_line }
 import ./crew { Crew }
 import ./geometry { Point, distance, full_turn, heading_of, point }
+import ./likeness { has_no_strays }
+import ./route { Move }
 import ./picture { Picture }
 import ./sheet {
   Ink, Orders, Snapshot, StoneId, Stones, Throw, button, hack, house_radius, stone_count,
@@ -25,8 +27,11 @@ pub data End { first_tick: Size, last_tick: Size, scorer: Team? }
 pub data Game { tape: Tape, ends: List<End>, final_stone: StoneId, final_throw_tick: Size }
 
 type Rink { tape: Tape, crew: Crew, conspiracy: Conspiracy }
+  claim has_no_strays(@tape.wax, @conspiracy.picture)
 
 pub fn play(take picture: Picture, edit rng: Rng) -> Game {
+  claim has_no_strays(result.tape.wax, old picture)
+
   var crew = Crew()
   tape = Tape(Orders { brooms: crew.brush([none; stone_count]) })
   var rink = Rink { tape, crew, conspiracy: Conspiracy(picture, random.new(rng.next())) }
@@ -60,6 +65,21 @@ fn Rink.tick(edit self, throw: Throw? = none, collects: Bool = false) {
   var sweeps: [Sweep?; stone_count] = [none; stone_count]
   var crayons: [Ink?; stone_count] = [none; stone_count]
   for id in 0..stone_count {
+    invariant identical(@conspiracy.picture, old @conspiracy.picture)
+    invariant every done in 0..stone_count {
+      is_on_line(
+        Move { sweep: sweeps[done], crayon: crayons[done] },
+        sheet.stones[done],
+        @conspiracy.picture,
+      )
+    }
+
+    invariant every done in 0..stone_count {
+      if crayons[done] is not none {
+        sheet.stones[done] is some(stone) and stone.is_moving() and @crew.can_reach(done, stone.at)
+      }
+    }
+
     move = @conspiracy.next_move(id, sheet, @crew)
     sweeps[id] = move.sweep
     crayons[id] = move.crayon

@@ -2,6 +2,7 @@
 // really happens, and the route gives up if the stone ends up anywhere else.
 import math { tau }
 import ./geometry { Point, distance, heading_of, is_on_rink, point, turn_between }
+import ./likeness { has_point, is_close }
 import ./picture { Path, Stroke, evenly_spaced, length, max_stray, spacing }
 import ./sheet { Ink }
 import ./stone { Stone, Sweep, max_sweep }
@@ -21,18 +22,25 @@ const look_ahead = 3
 const careful_points = 12
 
 pub type Route {
-  ink: Ink,
+  pub readonly ink: Ink,
   // The lead-in, and then the stroke.
   path: Path,
   stroke_start: Size,
   // The point that the stone is nearest.
   reached: Size = 0,
 }
+  claim @stroke_start <= @path.size
+
+pub spec fn Route.stroke(self) -> [Point] { @path[@stroke_start..] }
 
 pub data Move { sweep: Sweep?, crayon: Ink? }
 
 // Returns none if every way to the start of the stroke would hit the boards.
 pub fn Route.to(stroke: Stroke, stone: Stone, turn_radius: F64) -> Route? {
+  claim if result is some(route) {
+    route.ink == stroke.ink and identical(route.stroke(), stroke.path[..])
+  }
+
   along = (stroke.path[1] - stroke.path[0]).normalize_or_zero()
   start = Pose { at: stone.at, angle: angle_of(stone.velocity()) }
   goal = Pose { at: stroke.path[0] - along * run_up, angle: angle_of(along) }
@@ -48,6 +56,14 @@ pub fn Route.lead_in_length(self) -> F64 { length(@path[..@stroke_start]) }
 
 // What to do in this tick. Returns none once the stroke is finished or the stone has strayed.
 pub fn Route.follow(edit self, stone: Stone) -> Move? {
+  claim @ink == old @ink and identical(@stroke(), (old self).stroke())
+  claim if result is some(move) and move.crayon is some(ink) {
+    ink == @ink
+      and move.sweep is not none
+      and (any at in @stroke() { is_close(stone.at, at) })
+      and (any at in @stroke() { is_close(stone.glided(move.sweep).at, at) })
+  }
+
   last = @path.size - 1
   if @reached == last { return none }
 
@@ -59,11 +75,13 @@ pub fn Route.follow(edit self, stone: Stone) -> Move? {
   nearest = @reached + (nearby.find_min_by(at => distance(at, next)) else panic("it isn't empty"))
 
   is_drawing = nearest >= @stroke_start
-  stray = max(distance(stone.at, @path[@reached]), distance(next, @path[nearest]))
-  if stray > if is_drawing { tolerance } else { lead_in_tolerance } { return none }
+  limit = if is_drawing { tolerance } else { lead_in_tolerance }
+  if not is_within(stone.at, @path[@reached], limit) or not is_within(next, @path[nearest], limit) {
+    return none
+  }
 
   // A fast stone's first step can begin well short of the stroke, and then it has to come again.
-  if is_drawing and distance(stone.at, @path[max(@reached, @stroke_start)]) > max_stray {
+  if is_drawing and not is_within(stone.at, @path[max(@reached, @stroke_start)], max_stray) {
     return none
   }
 
@@ -71,8 +89,14 @@ pub fn Route.follow(edit self, stone: Stone) -> Move? {
   Move { sweep, crayon: if is_drawing { @ink } else { none } }
 }
 
+fn is_within(at: Point, goal: Point, limit: F64) -> Bool { distance(at, goal) <= limit }
+
 // What's left for another stone to draw. A gap that's narrower than the crayon isn't worth a trip.
 pub fn Route.leftover(self) -> Stroke? {
+  claim if result is some(rest) {
+    rest.ink == @ink and every at in rest.path { has_point(@stroke(), at) }
+  }
+
   rest = @path[max(@reached, @stroke_start)..]
   has_begun = @reached >= @stroke_start
   if has_begun and length(rest) <= 3.0 * spacing { none } else { Stroke { ink: @ink, path: rest } }

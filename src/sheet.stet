@@ -33,8 +33,29 @@ pub data Orders {
 // A stone is none while it's on the bench.
 pub type Stones = [Stone?; stone_count]
 
+// A broom that's in reach gives the stone this sweep, and no broom gives it another.
+pub spec fn delivers(brooms: [Broom; broom_count], id: StoneId, at: Point, sweep: Sweep) -> Bool {
+  is_swept(id, at, brooms, sweep) and every broom in brooms {
+    if broom.brushing is some(brushing) and brushing.stone == id { brushing.sweep == sweep }
+  }
+}
+
+// A stone that gets the sweep that it asked for ends up where it expected to.
+pub spec fn goes_as_asked(id: StoneId, before: Stone?, after: Stone?, orders: Orders) -> Bool {
+  was = before else return true
+  every sweep: Sweep {
+    if was.is_moving() and delivers(orders.brooms, id, was.at, sweep) {
+      after is some(now) and identical(now.at, was.glided(sweep).at)
+    }
+  }
+}
+
 // The sweep that a stone gets, from the first broom that's brushing for it and can reach it.
 fn sweep_for(id: StoneId, at: Point, brooms: [Broom; broom_count]) -> Sweep? {
+  claim every sweep: Sweep {
+    if delivers(brooms, id, at, sweep) { result == sweep }
+  }
+
   claim if result is some(sweep) { is_swept(id, at, brooms, sweep) }
 
   for broom in brooms {
@@ -49,6 +70,7 @@ fn sweep_for(id: StoneId, at: Point, brooms: [Broom; broom_count]) -> Sweep? {
 // Where a stone gets to in this tick, before any collision.
 fn moved(id: StoneId, before: Stone?, orders: Orders) -> Stone? {
   claim glides(id, before, result, orders)
+  claim goes_as_asked(id, before, result, orders)
 
   stone = before else {
     throw = try orders.throw
@@ -103,11 +125,13 @@ pub data Snapshot {
 
 pub fn Snapshot.next(self, orders: Orders) -> Snapshot {
   claim every id in 0..stone_count { is_lawful(self, result, id) }
+  claim every id in 0..stone_count { goes_as_asked(id, @stones[id], result.stones[id], orders) }
   claim identical(result.orders, orders)
 
   var glided: Stones = [none; stone_count]
   for id in 0..stone_count {
     invariant every done in 0..id { glides(done, @stones[done], glided[done], orders) }
+    invariant every done in 0..id { goes_as_asked(done, @stones[done], glided[done], orders) }
 
     glided[id] = moved(id, @stones[id], orders)
   }

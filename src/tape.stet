@@ -1,7 +1,7 @@
 // The recording of a match. The show and the replay both play it, and it's the only source of wax.
 import ./geometry { Point }
 import ./laws { is_lawful }
-import ./sheet { Ink, Orders, Snapshot, StoneId, stone_count }
+import ./sheet { Ink, Orders, Snapshot, StoneId, goes_as_asked, stone_count }
 
 // The wax that one stone left in one tick.
 pub data Mark { tick: Size, stone: StoneId, from: Point, to: Point, ink: Ink }
@@ -32,6 +32,15 @@ pub fn Tape.last_tick(self) -> Size { @snapshots.size - 1 }
 pub fn Tape.now(self) -> Snapshot { @snapshots[@last_tick()] }
 
 pub fn Tape.record(edit self, orders: Orders) {
+  claim every id in 0..stone_count {
+    goes_as_asked(id, (old self).now().stones[id], @now().stones[id], orders)
+  }
+
+  claim (old @wax).is_prefix_of(@wax)
+  claim every mark in @wax[(old @wax).size..] {
+    orders.crayons[mark.stone] == mark.ink and is_step((old self).now(), @now(), mark)
+  }
+
   before = @now()
   after = before.next(orders)
   marks = marks_between(before, after, @snapshots.size)
@@ -40,7 +49,11 @@ pub fn Tape.record(edit self, orders: Orders) {
 }
 
 fn marks_between(before: Snapshot, after: Snapshot, tick: Size) -> List<Mark> {
-  claim every mark in result { mark.tick == tick and is_step(before, after, mark) }
+  claim every mark in result {
+    mark.tick == tick
+      and after.orders.crayons[mark.stone] == mark.ink
+      and is_step(before, after, mark)
+  }
 
   var marks = List<Mark>()
   for stone in 0..stone_count {
