@@ -5,10 +5,10 @@ import random { Rng }
 import ./cast { player }
 import ./crew { Crew }
 import ./geometry { Point, distance, distance_to_boards, point }
-import ./likeness { has_point, is_beside, is_part_of }
+import ./likeness { has_point, is_beside, is_in, is_part_of }
 import ./picture { Picture, Stroke, length }
-import ./route { Move, Route, sweep_toward }
-import ./sheet { Snapshot, StoneId, button, house_radius, stone_count }
+import ./route { Move, Route, covers, sweep_toward }
+import ./sheet { Ink, Snapshot, StoneId, button, house_radius, stone_count }
 import ./stone { Stone, radius }
 
 type Errand =
@@ -29,6 +29,15 @@ pub type Conspiracy {
 
 spec fn keeps_to(errand: Errand, picture: [Stroke]) -> Bool {
   if errand is :drawing(route) { is_part_of(picture, route.ink, route.stroke()) } else { true }
+}
+
+// A point is owed while it's on the list, or ahead of a stone that's drawing.
+pub spec fn Conspiracy.owes(self, ink: Ink, at: Point) -> Bool {
+  is_in(@undrawn, ink, at) or any errand in @errands { includes(errand, ink, at) }
+}
+
+spec fn includes(errand: Errand, ink: Ink, at: Point) -> Bool {
+  errand is :drawing(route) and route.owes(ink, at)
 }
 
 // A stone only presses its crayon for a swept step that starts and ends beside the picture.
@@ -57,6 +66,9 @@ const nothing = Move { sweep: none, crayon: none }
 
 pub fn Conspiracy.new(take picture: Picture, take rng: Rng) -> Conspiracy {
   claim identical(result.picture, old picture)
+  claim every ink: Ink, at: Point {
+    if is_in(old picture, ink, at) { result.owes(ink, at) }
+  }
 
   Conspiracy {
     picture: proof_only(picture),
@@ -68,12 +80,31 @@ pub fn Conspiracy.new(take picture: Picture, take rng: Rng) -> Conspiracy {
 
 pub fn Conspiracy.has_strokes_to_give(self) -> Bool { not @undrawn.is_empty() }
 
-pub fn Conspiracy.note_throw(edit self, id: StoneId) { @errands[id] = :coasting(innocent_ticks) }
+pub fn Conspiracy.is_finished(self) -> Bool {
+  claim if result {
+    every ink: Ink, at: Point { not @owes(ink, at) }
+  }
+
+  @undrawn.is_empty() and @errands.all(errand => errand is not :drawing(_))
+}
+
+pub fn Conspiracy.note_throw(edit self, id: StoneId) {
+  claim every ink: Ink, at: Point {
+    if (old self).owes(ink, at) { @owes(ink, at) }
+  }
+
+  @give_up(id)
+  @errands[id] = :coasting(innocent_ticks)
+}
 
 // What one stone wants from its sweeper and its crayon in the next tick.
 pub fn Conspiracy.next_move(edit self, id: StoneId, sheet: Snapshot, crew: Crew) -> Move {
   claim identical(@picture, old @picture)
   claim is_on_line(result, sheet.stones[id], @picture)
+  claim every ink: Ink, at: Point {
+    if (old self).owes(ink, at) { @owes(ink, at) or covers(result, sheet.stones[id], ink, at) }
+  }
+
   claim if result.crayon is not none {
     sheet.stones[id] is some(stone) and stone.is_moving() and crew.can_reach(id, stone.at)
   }
@@ -93,6 +124,9 @@ pub fn Conspiracy.next_move(edit self, id: StoneId, sheet: Snapshot, crew: Crew)
 
 fn Conspiracy.pursue_errand(edit self, id: StoneId, stone: Stone, sheet: Snapshot) -> Move? {
   claim if result is some(move) { is_on_line(move, stone, @picture) }
+  claim every ink: Ink, at: Point {
+    if (old self).owes(ink, at) { @owes(ink, at) or covers(result, stone, ink, at) }
+  }
 
   match edit @errands[id] {
     :drawing(route) => route.follow(stone)
@@ -108,6 +142,10 @@ fn Conspiracy.pursue_errand(edit self, id: StoneId, stone: Stone, sheet: Snapsho
 }
 
 fn Conspiracy.give_up(edit self, id: StoneId) {
+  claim every ink: Ink, at: Point {
+    if (old self).owes(ink, at) { @owes(ink, at) }
+  }
+
   if @errands[id] is :drawing(route) and route.leftover() is some(rest) { @undrawn.push(rest) }
   @errands[id] = :coasting(0)
 }
@@ -120,6 +158,9 @@ fn shun_the_house(stone: Stone) -> Move {
 
 fn Conspiracy.choose_errand(edit self, id: StoneId, stone: Stone, sheet: Snapshot) -> Errand {
   claim keeps_to(result, @picture)
+  claim every ink: Ink, at: Point {
+    if is_in(old @undrawn, ink, at) { is_in(@undrawn, ink, at) or includes(result, ink, at) }
+  }
 
   charge = @plan_charge(stone, sheet)
   if charge is some(errand) and @rng.below(100) < player(id).temper { return errand }
@@ -149,6 +190,11 @@ data Offer { index: Size, route: Route, cost: F64 }
 
 fn Conspiracy.take_stroke(edit self, stone: Stone, flourish: F64) -> Route? {
   claim if result is some(route) { is_part_of(@picture, route.ink, route.stroke()) }
+  claim every ink: Ink, at: Point {
+    if is_in(old @undrawn, ink, at) {
+      is_in(@undrawn, ink, at) or (result is some(route) and route.owes(ink, at))
+    }
+  }
 
   chosen = try best_offer(@undrawn, stone, flourish)
   _ = @undrawn.remove(chosen.index)
@@ -160,7 +206,7 @@ spec fn is_fair(offer: Offer, strokes: [Stroke]) -> Bool {
   stroke = strokes.get(offer.index) else return false
   offer.route.ink == stroke.ink
     and (every at in offer.route.stroke() { has_point(stroke.path, at) })
-    and (every at in stroke.path { has_point(offer.route.stroke(), at) })
+    and (every at in stroke.path { offer.route.owes(stroke.ink, at) })
 }
 
 fn best_offer(strokes: [Stroke], stone: Stone, flourish: F64) -> Offer? {

@@ -4,8 +4,8 @@ import ./cast { Team, player }
 import ./conspiracy { Conspiracy, is_on_line }
 import ./crew { Crew }
 import ./geometry { Point, distance, full_turn, heading_of, point }
-import ./likeness { has_no_strays }
-import ./route { Move }
+import ./likeness { has_no_gaps, has_no_strays, is_in, is_waxed }
+import ./route { Move, covers }
 import ./picture { Picture }
 import ./sheet {
   Ink, Orders, Snapshot, StoneId, Stones, Throw, button, hack, house_radius, stone_count,
@@ -28,9 +28,15 @@ pub data Game { tape: Tape, ends: List<End>, final_stone: StoneId, final_throw_t
 
 type Rink { tape: Tape, crew: Crew, conspiracy: Conspiracy }
   claim has_no_strays(@tape.wax, @conspiracy.picture)
+  claim every ink: Ink, at: Point {
+    if is_in(@conspiracy.picture, ink, at) {
+      @conspiracy.owes(ink, at) or is_waxed(@tape.wax, ink, at)
+    }
+  }
 
 pub fn play(take picture: Picture, edit rng: Rng) -> Game {
   claim has_no_strays(result.tape.wax, old picture)
+  claim has_no_gaps(result.tape.wax, old picture)
 
   var crew = Crew()
   tape = Tape(Orders { brooms: crew.brush([none; stone_count]) })
@@ -38,7 +44,7 @@ pub fn play(take picture: Picture, edit rng: Rng) -> Game {
   rink.pause(opening_pause)
 
   var ends = List<End>()
-  while rink.conspiracy.has_strokes_to_give() {
+  while not rink.conspiracy.is_finished() {
     if ends.size == most_ends { panic("the stones can reach every stroke") }
     ends.push(rink.play_end(edit rng))
     rink.pause(pause_between_ends)
@@ -77,6 +83,14 @@ fn Rink.tick(edit self, throw: Throw? = none, collects: Bool = false) {
     invariant every done in 0..stone_count {
       if crayons[done] is not none {
         sheet.stones[done] is some(stone) and stone.is_moving() and @crew.can_reach(done, stone.at)
+      }
+    }
+
+    invariant every ink: Ink, at: Point {
+      if (old @conspiracy).owes(ink, at) {
+        @conspiracy.owes(ink, at) or any done in 0..id {
+          covers(Move { sweep: sweeps[done], crayon: crayons[done] }, sheet.stones[done], ink, at)
+        }
       }
     }
 

@@ -32,3 +32,16 @@ pub spec fn is_in(picture: [Stroke], ink: Ink, at: Point) -> Bool {
 pub spec fn has_point(path: [Point], at: Point) -> Bool {
   any each in path { identical(each, at) }
 }
+
+// Every point of the picture has the end of a mark close to it.
+pub spec fn has_no_gaps(wax: [Mark], picture: [Stroke]) -> Bool {
+  every stroke in picture {
+    every at in stroke.path { is_waxed(wax, stroke.ink, at) }
+  }
+}
+
+pub spec fn is_waxed(wax: [Mark], ink: Ink, at: Point) -> Bool {
+  any mark in wax {
+    mark.ink == ink and (is_close(mark.from, at) or is_close(mark.to, at))
+  }
+}

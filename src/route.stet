@@ -3,7 +3,7 @@
 import math { tau }
 import ./geometry { Point, distance, heading_of, is_on_rink, point, turn_between }
 import ./likeness { has_point, is_close }
-import ./picture { Path, Stroke, evenly_spaced, length, max_stray, spacing }
+import ./picture { Path, Stroke, evenly_spaced, length, max_stray }
 import ./sheet { Ink }
 import ./stone { Stone, Sweep, max_sweep }
 
@@ -21,6 +21,9 @@ const run_up = 2.5
 const look_ahead = 3
 const careful_points = 12
 
+// An end of a stroke that's this short isn't worth another trip, if the wax already reaches it.
+const stub_points = 3
+
 pub type Route {
   pub readonly ink: Ink,
   // The lead-in, and then the stroke.
@@ -28,17 +31,35 @@ pub type Route {
   stroke_start: Size,
   // The point that the stone is nearest.
   reached: Size = 0,
+  // The stroke has wax beside it before this point.
+  drawn_to: Size,
 }
-  claim @stroke_start <= @path.size
+  claim @stroke_start <= @drawn_to <= @path.size
 
 pub spec fn Route.stroke(self) -> [Point] { @path[@stroke_start..] }
 
+pub spec fn Route.owes(self, ink: Ink, at: Point) -> Bool {
+  ink == @ink and has_point(@path[@drawn_to..], at)
+}
+
 pub data Move { sweep: Sweep?, crayon: Ink? }
+
+// Whether this move of the stone leaves wax beside the point.
+pub spec fn covers(move: Move?, before: Stone?, ink: Ink, at: Point) -> Bool {
+  move is some(made)
+    and made.crayon == ink
+    and before is some(stone)
+    and (is_close(stone.at, at) or is_close(stone.glided(made.sweep).at, at))
+}
 
 // Returns none if every way to the start of the stroke would hit the boards.
 pub fn Route.to(stroke: Stroke, stone: Stone, turn_radius: F64) -> Route? {
   claim if result is some(route) {
     route.ink == stroke.ink and identical(route.stroke(), stroke.path[..])
+  }
+
+  claim if result is some(route) {
+    every at in stroke.path { route.owes(stroke.ink, at) }
   }
 
   along = (stroke.path[1] - stroke.path[0]).normalize_or_zero()
@@ -49,7 +70,12 @@ pub fn Route.to(stroke: Stroke, stone: Stone, turn_radius: F64) -> Route? {
     .filter(way => way.all(is_on_rink))
   shortest = try ways.min_by(way => way.size)
   lead_in = evenly_spaced(shortest + [stroke.path[0]])
-  Route { ink: stroke.ink, path: lead_in + stroke.path, stroke_start: lead_in.size }
+  Route {
+    ink: stroke.ink,
+    path: lead_in + stroke.path,
+    stroke_start: lead_in.size,
+    drawn_to: lead_in.size,
+  }
 }
 
 pub fn Route.lead_in_length(self) -> F64 { length(@path[..@stroke_start]) }
@@ -62,6 +88,10 @@ pub fn Route.follow(edit self, stone: Stone) -> Move? {
       and move.sweep is not none
       and (any at in @stroke() { is_close(stone.at, at) })
       and (any at in @stroke() { is_close(stone.glided(move.sweep).at, at) })
+  }
+
+  claim every ink: Ink, at: Point {
+    if (old self).owes(ink, at) { @owes(ink, at) or covers(result, stone, ink, at) }
   }
 
   last = @path.size - 1
@@ -80,9 +110,13 @@ pub fn Route.follow(edit self, stone: Stone) -> Move? {
     return none
   }
 
-  // A fast stone's first step can begin well short of the stroke, and then it has to come again.
-  if is_drawing and not is_within(stone.at, @path[max(@reached, @stroke_start)], max_stray) {
-    return none
+  if is_drawing {
+    // A fast stone's first step can begin well short of the stroke, and then it has to come again.
+    if not is_within(stone.at, @path[max(@reached, @stroke_start)], max_stray) { return none }
+
+    if not spans(stone.at, next, @path[@drawn_to..max(@drawn_to, nearest)]) { return none }
+    is_done = @path.size - nearest <= stub_points and spans(stone.at, next, @path[nearest..])
+    @drawn_to = if is_done { @path.size } else { max(@drawn_to, nearest) }
   }
 
   @reached = nearest
@@ -91,15 +125,24 @@ pub fn Route.follow(edit self, stone: Stone) -> Move? {
 
 fn is_within(at: Point, goal: Point, limit: F64) -> Bool { distance(at, goal) <= limit }
 
-// What's left for another stone to draw. A gap that's narrower than the crayon isn't worth a trip.
+// Whether a step leaves wax beside all of the points.
+fn spans(from: Point, to: Point, points: [Point]) -> Bool {
+  points.all(at => is_within(from, at, max_stray) or is_within(to, at, max_stray))
+}
+
+// What's left for another stone to draw.
 pub fn Route.leftover(self) -> Stroke? {
   claim if result is some(rest) {
     rest.ink == @ink and every at in rest.path { has_point(@stroke(), at) }
   }
 
-  rest = @path[max(@reached, @stroke_start)..]
-  has_begun = @reached >= @stroke_start
-  if has_begun and length(rest) <= 3.0 * spacing { none } else { Stroke { ink: @ink, path: rest } }
+  claim every ink: Ink, at: Point {
+    if @owes(ink, at) {
+      result is some(rest) and rest.ink == ink and has_point(rest.path, at)
+    }
+  }
+
+  if @drawn_to == @path.size { none } else { Stroke { ink: @ink, path: @path[@drawn_to..] } }
 }
 
 // The sweep that comes closest to pointing the stone at the target, allowing for its curl.

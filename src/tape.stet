@@ -41,6 +41,14 @@ pub fn Tape.record(edit self, orders: Orders) {
     orders.crayons[mark.stone] == mark.ink and is_step((old self).now(), @now(), mark)
   }
 
+  claim every id in 0..stone_count {
+    if orders.crayons[id] is not none
+        and (old self).now().stones[id] is some(was)
+        and was.is_moving() {
+      any mark in @wax[(old @wax).size..] { mark.stone == id }
+    }
+  }
+
   before = @now()
   after = before.next(orders)
   marks = marks_between(before, after, @snapshots.size)
@@ -48,11 +56,24 @@ pub fn Tape.record(edit self, orders: Orders) {
   @wax.append(marks)
 }
 
+spec fn presses(before: Snapshot, after: Snapshot, id: StoneId) -> Bool {
+  after.orders.crayons[id] is not none
+    and before.stones[id] is some(was)
+    and was.is_moving()
+    and after.stones[id] is not none
+}
+
 fn marks_between(before: Snapshot, after: Snapshot, tick: Size) -> List<Mark> {
   claim every mark in result {
     mark.tick == tick
       and after.orders.crayons[mark.stone] == mark.ink
       and is_step(before, after, mark)
+  }
+
+  claim every id in 0..stone_count {
+    if presses(before, after, id) {
+      any mark in result { mark.stone == id }
+    }
   }
 
   var marks = List<Mark>()
