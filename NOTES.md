@@ -24,6 +24,8 @@
 - An end is worth one point, to the team that's nearest the button if it's in the house. The final
   stone always stops on the button, and the umpire never counts it.
 - The ice melts last over the giveaways, so the island's outline hints at where they are.
+- The shares in rule 3 hold both in the stones' steps and in the dots on the screen. So the water
+  may stop rising some seconds early, by an amount that depends on the terminal's size.
 - A message is drawn in capitals, on up to three lines. Words are split only if nothing else fits.
 - A ticket is scrambled, not encrypted. Anyone with the program can play it.
 - At the menu, an empty line quits. Once the input ends, nothing more is asked.

@@ -3,9 +3,10 @@ import ./canvas { Canvas }
 import ./cast { player }
 import ./game { Game }
 import ./geometry { Point, direction, is_on_rink, point }
+import ./puddles { Puddles }
 import ./sheet { Broom, StoneId, stone_count }
 import ./stage { Stage, scribble }
-import ./thaw { Thaw, wake_speed }
+import ./thaw { Level, Thaw, highest_level, wake_speed }
 
 // A knock leaves a stone dazed for this many ticks.
 const dazed_ticks = 24
@@ -135,16 +136,16 @@ const berths = [point(206.0, 6.0), point(12.0, 5.0), point(210.0, 89.0), point(3
 const flight_ticks = 110
 
 // When a duck sets out. It waits until there's water to land on.
-pub fn duck_tick(game: Game, thaw: Thaw, duck: Int) -> Size {
+pub fn duck_tick(game: Game, thaw: Thaw, duck: Int, ceiling: Level = highest_level) -> Size {
   berth = thaw.spot(berths[duck])
   var tick = game.final_throw_tick / 2 + 130 * duck
-  while not thaw.is_wet(berth, tick) { tick += 1 }
+  while not thaw.is_wet(berth, tick, ceiling) { tick += 1 }
   tick
 }
 
-pub fn draw_ducks(edit canvas: Canvas, stage: Stage, game: Game, thaw: Thaw, tick: Size) {
+pub fn draw_ducks(edit canvas: Canvas, stage: Stage, game: Game, puddles: Puddles, tick: Size) {
   for duck, berth in berths {
-    flown = tick - duck_tick(game, thaw, duck)
+    flown = tick - duck_tick(game, puddles.thaw, duck, puddles.ceiling)
     if flown < 0 { continue }
 
     (column, row) = stage.cell_of(berth)

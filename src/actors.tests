@@ -1,7 +1,5 @@
 import random
-import ./fixtures { portrait_game }
-
-const small = Stage.within(79, 23)
+import ./fixtures { portrait_game, small }
 
 fn drawn(draw: fn(edit Canvas)) -> Text {
   var canvas = Canvas(small.width, small.height(), :ice)
@@ -35,6 +33,7 @@ test "the ducks start to move in before the final stone" {
   (_, game) = portrait_game(:walrus, seed)
   var rng = random.new(seed)
   thaw = Thaw(game, edit rng)
-  expect drawn((edit canvas) => draw_ducks(edit canvas, small, game, thaw, 500)).is_blank()
+  puddles = Puddles(thaw, game.tape.wax, small)
+  expect drawn((edit canvas) => draw_ducks(edit canvas, small, game, puddles, 500)).is_blank()
   expect duck_tick(game, thaw, 0) + flight_ticks < game.final_throw_tick
 }

@@ -7,6 +7,11 @@ import ./portrait { Animal }
 import ./revenge { Revenge }
 import ./sheet { Ink }
 import ./show { Show }
+import ./stage { Dot, Stage }
+
+// The stages of a terminal of 80 by 24, and of a pipe.
+pub const small = Stage.within(79, 23)
+pub const piped = Stage.within(102, 33)
 
 pub fn portrait_game(animal: Animal, seed: Int) -> (Picture, Game) {
   var rng = random.new(seed)
@@ -47,4 +52,20 @@ pub fn expect_faithful(picture: Picture, played: Game) {
     expect all_near(drawn, wanted, 1.5)
     expect all_near(wanted, drawn, 1.5)
   }
+}
+
+// Reads the Braille in a frame, as a spectator does.
+pub fn dots_in(lines: [Text]) -> Set<Dot> {
+  places = [(0, 0), (0, 1), (0, 2), (1, 0), (1, 1), (1, 2), (0, 3), (1, 3)]
+  var dots = Set<Dot>()
+  for row, line in lines {
+    for column, glyph in line.char_list() {
+      if glyph is not '\u{2800}'..='⣿' { continue }
+      for bit, (x, y) in places {
+        if ((Int(glyph) >> bit) & 1) == 1 { dots.add((2 * column + x, 4 * row + y)) }
+      }
+    }
+  }
+
+  dots
 }

@@ -88,6 +88,7 @@ fn main() -> u8 {
 
   input = if options.no_questions { none } else { some(io.stdin()) }
   var usher = Usher { projector: set_up(options), input }
-  usher.host(Show(seed, note), options.wax) catch e { return io.report(1, "stones: {e}") }
+  first = Show(seed, usher.projector.stage, note)
+  usher.host(first, options.wax) catch e { return io.report(1, "stones: {e}") }
   0
 }

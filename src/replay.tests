@@ -1,7 +1,6 @@
 import ./canvas { is_dots }
+import ./fixtures { small }
 import ./show { Show }
-
-const small = Stage.within(79, 23)
 
 // The rink's wax, with everything else blanked out.
 fn wax_of(canvas: Canvas) -> List<List<Char>> {
@@ -11,16 +10,16 @@ fn wax_of(canvas: Canvas) -> List<List<Char>> {
 }
 
 test "the replay ends with the very dots that the flood revealed" {
-  afternoon = Show(u32(each(1..=6)))
+  afternoon = Show(u32(each(1..=6)), small)
   played = afternoon.game
   var flooded = Canvas(small.width, small.height(), :ice)
-  surface.draw_water(edit flooded, small, afternoon.thaw, afternoon.reveal_tick())
+  surface.draw_water(edit flooded, afternoon.puddles, afternoon.reveal_tick())
   actors.draw_stones(edit flooded, small, played, afternoon.reveal_tick())
   expect wax_of(frame(played, small, played.tape.last_tick())) == wax_of(flooded)
 }
 
 test "the replay starts on clean ice, and names the stone that draws first" {
-  played = Show(1).game
+  played = Show(1, small).game
   first = played.tape.wax[0]
   expect wax_of(frame(played, small, first.tick - 1)).all(row => row.all(glyph => glyph == ' '))
   expect captions(played, first.tick).aside == "Crayon down: {player(first.stone).title}"

@@ -102,7 +102,7 @@ fn side_stories(show: Show) -> List<Line> {
     (250, "A line here, a curve there. A spectator thinks that it might be a map."),
   ] {
     for tick in 0..final_tick by 30 {
-      if show.thaw.visible_wax(tick).size >= marks {
+      if show.puddles.thaw.visible_wax(tick).size >= marks {
         stories.push(Line { tick, words })
         break
       }
@@ -110,7 +110,7 @@ fn side_stories(show: Show) -> List<Line> {
   }
 
   stories.push(Line {
-    tick: duck_tick(show.game, show.thaw, 0) + 60,
+    tick: duck_tick(show.game, show.puddles.thaw, 0) + 60,
     words: "Ducks are moving in. The umpire asks to see their tickets.",
   })
 

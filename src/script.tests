@@ -1,11 +1,12 @@
+import ./fixtures { small }
 import ./message { Message }
-import ./stage { least_width }
+import ./stage { Stage, least_width }
 
 test "captions fit, stay up long enough to read, and are all in the highlights" (
   seed: u16,
   has_note: Bool,
 ) {
-  afternoon = Show(seed, if has_note { Message("W".repeat(36)) } else { none })
+  afternoon = Show(seed, small, if has_note { Message("W".repeat(36)) } else { none })
   script = Script(afternoon)
   shown = script.highlights().map(tick => script.captions(tick))
   expect shown.all(both => max(both.narration.size, both.aside.size) <= least_width - 2)
@@ -20,7 +21,7 @@ test "captions fit, stay up long enough to read, and are all in the highlights" 
 }
 
 test "nobody names the picture before the flood" (seed: u16, has_note: Bool) {
-  afternoon = Show(seed, if has_note { Message("zebra") } else { none })
+  afternoon = Show(seed, small, if has_note { Message("zebra") } else { none })
   secret = match afternoon.subject {
     :portrait(animal) => animal.name
     :note(_) => "ZEBRA"
@@ -36,7 +37,14 @@ test "nobody names the picture before the flood" (seed: u16, has_note: Bool) {
 }
 
 test "the stones never repeat themselves, and most of them get a word in" {
-  said = Script(Show(u32(each(0..4)))).remarks
+  said = Script(Show(u32(each(0..4)), small)).remarks
   expect Set.of(said.map(remark => remark.words)).size == said.size
   expect Set.of(said.map(remark => remark.speaker)).size >= 6
+}
+
+test "the size of the terminal changes neither the match nor its captions" {
+  (seed, note) = (u32(each(1, 21)), Message("Happy birthday Gran <3"))
+  (narrow, wide) = (Show(seed, small, note), Show(seed, Stage.within(200, 60), note))
+  expect narrow.game.tape.wax == wide.game.tape.wax
+  expect Script(narrow) == Script(wide)
 }

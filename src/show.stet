@@ -5,6 +5,7 @@ import ./canvas { Canvas }
 import ./game { Game }
 import ./message { Message }
 import ./picture { hand_drawn }
+import ./puddles { Puddles }
 import ./revenge { Revenge, march_ticks }
 import ./sideline { Mood, sideline_column }
 import ./stage { Stage }
@@ -12,15 +13,16 @@ import ./subject { Subject }
 import ./surface
 import ./thaw { Thaw, flood_ticks }
 
-pub data Show { seed: u32, subject: Subject, game: Game, thaw: Thaw, revenge: Revenge }
+pub data Show { seed: u32, subject: Subject, game: Game, puddles: Puddles, revenge: Revenge }
 
-pub fn Show.new(seed: u32, message: Message? = none) -> Show {
+pub fn Show.new(seed: u32, stage: Stage, message: Message? = none) -> Show {
   var rng = random.new(seed)
 
   about = Subject.choose(seed, message)
   revenge = Revenge.all[rng.below(Revenge.all.size)]
   played = game.play(hand_drawn(about.picture(), edit rng), edit rng)
-  Show { seed, subject: about, thaw: Thaw(played, edit rng), game: played, revenge }
+  puddles = Puddles(Thaw(played, edit rng), played.tape.wax, stage)
+  Show { seed, subject: about, game: played, puddles, revenge }
 }
 
 pub fn Show.reveal_tick(self) -> Size { @game.final_throw_tick + flood_ticks }
@@ -30,7 +32,8 @@ pub fn Show.revenge_tick(self) -> Size { @reveal_tick() + 420 }
 
 pub fn Show.last_tick(self) -> Size { @revenge_tick() + march_ticks + 200 }
 
-pub fn Show.frame(self, stage: Stage, tick: Size) -> Canvas {
+pub fn Show.frame(self, tick: Size) -> Canvas {
+  stage = @puddles.stage
   var canvas = Canvas(stage.width, stage.height(), :cream)
   sideline.draw_sideline(edit canvas, stage, @game, tick)
   sideline.draw_bench(edit canvas, stage, @game, tick)
@@ -39,7 +42,7 @@ pub fn Show.frame(self, stage: Stage, tick: Size) -> Canvas {
   }
 
   surface.draw_ice(edit canvas, stage)
-  surface.draw_water(edit canvas, stage, @thaw, tick)
+  surface.draw_water(edit canvas, @puddles, tick)
   if tick < @game.final_throw_tick {
     actors.draw_spray(edit canvas, stage, @game, tick)
     actors.draw_crew(edit canvas, stage, @game, tick)
@@ -47,7 +50,7 @@ pub fn Show.frame(self, stage: Stage, tick: Size) -> Canvas {
     actors.draw_wake(edit canvas, stage, @game, tick)
   }
 
-  actors.draw_ducks(edit canvas, stage, @game, @thaw, tick)
+  actors.draw_ducks(edit canvas, stage, @game, @puddles, tick)
   actors.draw_stones(edit canvas, stage, @game, tick)
   if tick >= @revenge_tick() {
     @revenge.draw(edit canvas, stage, tick - @revenge_tick(), @game.final_stone)

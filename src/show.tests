@@ -1,13 +1,10 @@
-import ./fixtures { expect_faithful, intended_picture }
+import ./fixtures { dots_in, expect_faithful, intended_picture, piped, small }
+import ./stage { Dot }
 
-const small = Stage.within(79, 23)
-
-fn text_at(afternoon: Show, tick: Size) -> Text {
-  afternoon.frame(small, tick).lines(false).join("\n")
-}
+fn text_at(afternoon: Show, tick: Size) -> Text { afternoon.frame(tick).lines(false).join("\n") }
 
 test "the sideline changes with the afternoon" {
-  afternoon = Show(1)
+  afternoon = Show(1, small)
   start = text_at(afternoon, 0)
   expect start.contains("COCOA!") and start.contains("o  O") and start.contains("( : )")
   expect text_at(afternoon, afternoon.game.boots_tick()).contains("BOOTS!")
@@ -17,9 +14,9 @@ test "the sideline changes with the afternoon" {
 }
 
 test "every frame fits its stage" (seed: u16, spare_columns: u8, spare_rows: u8, moment: u16) {
-  afternoon = Show(seed)
   sized = Stage.within(79 + Int(spare_columns), 23 + Int(spare_rows))
-  lines = afternoon.frame(sized, Int(moment) % (afternoon.last_tick() + 1)).lines(false)
+  afternoon = Show(seed, sized)
+  lines = afternoon.frame(Int(moment) % (afternoon.last_tick() + 1)).lines(false)
   expect lines.size == sized.height()
   expect lines.all(line => line.char_count() <= sized.width)
 }
@@ -27,30 +24,70 @@ test "every frame fits its stage" (seed: u16, spare_columns: u8, spare_rows: u8,
 test "the umpire gets every stone but the one that's out on the water" {
   (revenge, sign) =
     each((Revenge.teapots, "_nn_"), (Revenge.whiskers, "=<"), (Revenge.flowerpots, "*\\/*"))
-  afternoon = Show { ..Show(1), revenge }
+  afternoon = Show { ..Show(1, small), revenge }
   expect text_at(afternoon, afternoon.revenge_tick()).count(sign) == 0
   expect text_at(afternoon, afternoon.last_tick()).count(sign) == 7
   expect text_at(afternoon, afternoon.last_tick()).contains("(^m^)")
 }
 
 test "the islands get a duck each, besides the four on the water" {
-  afternoon = Show { ..Show(1), revenge: :islands }
+  afternoon = Show { ..Show(1, small), revenge: :islands }
   end = text_at(afternoon, afternoon.last_tick())
   expect end.count("\\_o<") + end.count(">o_/") == 7 + 4
 }
 
 test "a show's stones draw its own subject" (seed: u32, has_note: Bool) {
-  afternoon = Show(seed, if has_note { Message("Pub at 8?") } else { none })
+  afternoon = Show(seed, small, if has_note { Message("Pub at 8?") } else { none })
   expect_faithful(intended_picture(afternoon), afternoon.game)
 }
 
 test "a fast stone doesn't start its line early" {
   new_job = Message("Congratulations on your new job Sam!")
   afternoon = if each(true, false) {
-    Show(each(75, 117, 159), new_job)
+    Show(each(75, 117, 159), small, new_job)
   } else {
-    Show(each(324, 334))
+    Show(each(324, 334), small)
   }
 
   expect_faithful(intended_picture(afternoon), afternoon.game)
+}
+
+fn dots_at(afternoon: Show, tick: Size) -> Set<Dot> { dots_in(afternoon.frame(tick).lines(false)) }
+
+// Measures the frames themselves, against the one that reveals the picture.
+fn expect_secret_kept(afternoon: Show) {
+  stage = afternoon.puddles.stage
+  revealed = dots_at(afternoon, afternoon.reveal_tick())
+  var giveaways = Set<Dot>()
+  for mark in afternoon.game.tape.wax {
+    if mark.ink is :giveaway { giveaways.extend(stage.dots_along(mark.from, mark.to)) }
+  }
+
+  giveaways.retain_all(revealed)
+  guess_tick = afternoon.game.final_throw_tick - 1
+  for tick in [guess_tick / 2, guess_tick - 200, guess_tick] {
+    shown = dots_at(afternoon, tick)
+    expect 3 * shown.size <= revealed.size
+    expect 20 * shown.intersection(giveaways).size <= giveaways.size
+  }
+}
+
+test "no frame before the final stone shows much of the picture, on any stage" (
+  seed: u32,
+  has_note: Bool,
+  spare_columns: u8,
+  spare_rows: u8,
+) {
+  sized = Stage.within(79 + Int(spare_columns), 23 + Int(spare_rows) / 4)
+  expect_secret_kept(Show(seed, sized, if has_note { Message("Pub at 8?") } else { none }))
+}
+
+test "the shares hold in dots, though a border has more of them to a step than a letter has" {
+  expect_secret_kept(Show(each(1, 21), each(small, piped), Message("Happy birthday Gran <3")))
+}
+
+test "there's still something to guess from" {
+  afternoon = Show(u32(each(1..=6)), each(small, piped))
+  shown = dots_at(afternoon, afternoon.game.final_throw_tick - 1)
+  expect 5 * shown.size >= dots_at(afternoon, afternoon.reveal_tick()).size
 }

@@ -1,4 +1,5 @@
 // Where everything goes in a frame: the sky, the rink between its boards, and the captions.
+import arrays
 import ./canvas { dots_across, dots_down }
 import ./geometry { Point, point, rink_length, rink_width }
 
@@ -14,6 +15,9 @@ const caption_rows = 2
 
 // `left`, `top`, `columns` and `rows` are those of the ice.
 pub data Stage { width: Size, left: Size, top: Size, columns: Size, rows: Size }
+
+// A dot's place in a frame, across and down.
+pub type Dot = (Size, Size)
 
 // The largest stage that fits, without stretching the picture much.
 pub fn Stage.within(width: Int, height: Int) -> Stage {
@@ -33,7 +37,7 @@ pub fn Stage.bench_row(self) -> Int { @top + @rows }
 pub fn Stage.height(self) -> Size { @bench_row() + 1 + caption_rows }
 
 // A stone that's against the boards is shown in the last dot before them.
-pub fn Stage.dot_of(self, at: Point) -> (Size, Size) {
+pub fn Stage.dot_of(self, at: Point) -> Dot {
   (across, down) = (@columns * dots_across, @rows * dots_down)
   (
     @left * dots_across + (at.x / rink_length * F64(across)).to_int_clamped(0, across - 1),
@@ -41,10 +45,14 @@ pub fn Stage.dot_of(self, at: Point) -> (Size, Size) {
   )
 }
 
-pub fn Stage.cell_of(self, at: Point) -> (Size, Size) {
-  (x, y) = @dot_of(at)
-  (x / dots_across, y / dots_down)
+// The dots of one step of a stone. They're close enough to leave no gaps on the largest stage.
+pub fn Stage.dots_along(self, from: Point, to: Point) -> [Dot; 5] {
+  arrays.map([0.0, 0.25, 0.5, 0.75, 1.0], part => @dot_of(from.mix(to, part)))
 }
+
+pub fn cell_of_dot(dot: Dot) -> (Size, Size) { (dot.0 / dots_across, dot.1 / dots_down) }
+
+pub fn Stage.cell_of(self, at: Point) -> (Size, Size) { cell_of_dot(@dot_of(at)) }
 
 pub fn Stage.center_of(self, column: Int, row: Int) -> Point {
   point(

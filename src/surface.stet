@@ -1,10 +1,10 @@
 // Draws the rink itself: the ice and its paint, the water, and the wax.
 import ./canvas { Canvas, Color }
 import ./geometry { Point, distance, point }
+import ./puddles { Puddles }
 import ./sheet { button, house_radius }
 import ./stage { Stage, scribble }
 import ./tape { Mark }
-import ./thaw { Thaw }
 
 const hog_lines = [46.0, 152.0]
 
@@ -35,22 +35,14 @@ fn paint(at: Point, grain: Int) -> (Char, Color, Color) {
   (if grain < 3 { '\'' } else { ' ' }, :frost, :ice)
 }
 
-fn is_flooded(stage: Stage, thaw: Thaw, tick: Size, column: Int, row: Int) -> Bool {
-  thaw.is_wet(thaw.spot(stage.center_of(column, row)), tick)
-}
-
 // The water washes out the paint, and shows the wax that it has reached.
-pub fn draw_water(edit canvas: Canvas, stage: Stage, thaw: Thaw, tick: Size) {
-  wet = List.filled_by(stage.rows, y => List.filled_by(stage.columns, x => {
-    is_flooded(stage, thaw, tick, stage.left + x, stage.top + y)
-  }))
-
-  for y, line in wet {
-    for x, is_wet in line {
-      if not is_wet { continue }
-      (column, row) = (stage.left + x, stage.top + y)
-      is_shore = [(x - 1, y), (x + 1, y), (x, y - 1), (x, y + 1)].any(
-        ((beside, below)) => wet.get(below)?.get(beside) == false
+pub fn draw_water(edit canvas: Canvas, puddles: Puddles, tick: Size) {
+  stage = puddles.stage
+  for row in stage.top..stage.top + stage.rows {
+    for column in stage.left..stage.left + stage.columns {
+      if puddles.is_wet(column, row, tick) != true { continue }
+      is_shore = [(-1, 0), (1, 0), (0, -1), (0, 1)].any(
+        ((across, down)) => puddles.is_wet(column + across, row + down, tick) == false
       )
       if is_shore {
         canvas.put(column, row, '~', :slush, :shallows)
@@ -65,25 +57,10 @@ pub fn draw_water(edit canvas: Canvas, stage: Stage, thaw: Thaw, tick: Size) {
     }
   }
 
-  for mark in thaw.visible_wax(tick) {
-    for at in points_of(mark) {
-      (column, row) = stage.cell_of(at)
-      if wet[row - stage.top][column - stage.left] { draw_dot(edit canvas, stage, at, :white) }
-    }
-  }
+  for (x, y) in puddles.visible_dots(tick) { canvas.dot(x, y, :white) }
 }
 
 // The replay shows wax on dry ice, in a color.
 pub fn draw_mark(edit canvas: Canvas, stage: Stage, mark: Mark, color: Color) {
-  for at in points_of(mark) { draw_dot(edit canvas, stage, at, color) }
-}
-
-// These are close enough to leave no gaps on the largest stage.
-fn points_of(mark: Mark) -> List<Point> {
-  List.filled_by(5, step => mark.from.mix(mark.to, F64(step) / 4.0))
-}
-
-fn draw_dot(edit canvas: Canvas, stage: Stage, at: Point, color: Color) {
-  (x, y) = stage.dot_of(at)
-  canvas.dot(x, y, color)
+  for (x, y) in stage.dots_along(mark.from, mark.to) { canvas.dot(x, y, color) }
 }

@@ -1,20 +1,18 @@
 import random
 import ./canvas { is_dots }
-import ./fixtures { portrait_game }
+import ./fixtures { portrait_game, small }
 import ./game { Game }
-import ./thaw { flood_ticks }
+import ./thaw { Thaw, flood_ticks }
 
-const small = Stage.within(79, 23)
-
-fn thaw_of(game: Game) -> Thaw {
+fn puddles_of(game: Game) -> Puddles {
   var rng = random.new(1)
-  Thaw(game, edit rng)
+  Puddles(Thaw(game, edit rng), game.tape.wax, small)
 }
 
-fn rink_at(thaw: Thaw, tick: Size) -> Canvas {
+fn rink_at(puddles: Puddles, tick: Size) -> Canvas {
   var canvas = Canvas(small.width, small.height(), :black)
   draw_ice(edit canvas, small)
-  draw_water(edit canvas, small, thaw, tick)
+  draw_water(edit canvas, puddles, tick)
   canvas
 }
 
@@ -31,17 +29,17 @@ fn dotted_cells(canvas: Canvas) -> Set<(Int, Int)> {
 
 test "wax never shows on dry ice" {
   (_, game) = portrait_game(:walrus, each(0..2))
-  thaw = thaw_of(game)
+  puddles = puddles_of(game)
   for tick in 0..game.final_throw_tick + flood_ticks by 97 {
-    for (column, row) in dotted_cells(rink_at(thaw, tick)) {
-      expect is_flooded(small, thaw, tick, column, row)
+    for (column, row) in dotted_cells(rink_at(puddles, tick)) {
+      expect puddles.is_wet(column, row, tick) == true
     }
   }
 }
 
 test "the flooded rink has a line wherever a crayon went, and only where a stone did" {
   (_, game) = portrait_game(:walrus, each(0..2))
-  lines = dotted_cells(rink_at(thaw_of(game), game.final_throw_tick + flood_ticks))
+  lines = dotted_cells(rink_at(puddles_of(game), game.final_throw_tick + flood_ticks))
   var traveled = Set<(Int, Int)>()
   for tick in 1..game.tape.snapshots.size {
     for id, stone in game.sheet_at(tick).stones {

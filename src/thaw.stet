@@ -15,13 +15,13 @@ const first_drip_tick = 400
 pub const wake_speed = 0.22
 
 // How far the water has to rise to cover a place.
-const highest_level = 1000
+pub const highest_level = 1000
 
-type Level = Int where 0 <= it <= highest_level
+pub type Level = Int where 0 <= it <= highest_level
 type Delay = Int where 0 <= it <= flood_ticks
 
 // A place goes under when the water rises above it, or `wake_delay` ticks after the final throw.
-pub type Spot { height: Level, wake_delay: Delay }
+pub type Spot { pub readonly height: Level, wake_delay: Delay }
 
 // The phases give each rink its own bays and headlands. The ice is thicker around the hills, which
 // are a sample of the giveaways, so that the water can show more of everything else. They're too
@@ -114,8 +114,9 @@ fn Thaw.level(self, tick: Size) -> Level {
   @high_water * (tick - first_drip_tick) / (@final_throw_tick - first_drip_tick)
 }
 
-pub fn Thaw.is_wet(self, spot: Spot, tick: Size) -> Bool {
-  spot.height < @level(tick) or tick >= @final_throw_tick + spot.wake_delay
+// Only the final stone's wake can reach what's above the ceiling.
+pub fn Thaw.is_wet(self, spot: Spot, tick: Size, ceiling: Level = highest_level) -> Bool {
+  spot.height < min(@level(tick), ceiling) or tick >= @final_throw_tick + spot.wake_delay
 }
 
 // The wax that has been laid by this tick, and is under water.

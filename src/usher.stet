@@ -44,7 +44,7 @@ fn Usher.ask_what_next(edit self, show: Show, was_replay: Bool, remark: Str) -> 
   backdrop = if was_replay {
     replay.frame(show.game, stage, show.game.tape.last_tick())
   } else {
-    show.frame(stage, show.last_tick())
+    show.frame(show.last_tick())
   }
 
   var narration: Text = remark
@@ -53,14 +53,14 @@ fn Usher.ask_what_next(edit self, show: Show, was_replay: Bool, remark: Str) -> 
     @projector.prompt(backdrop, Captions { narration, aside: menu })
     match parse_choice(try @read_line()) {
       some(:replay) => return (show, true)
-      some(:next_match) => return (Show(show.seed +% 1), false)
+      some(:next_match) => return (Show(show.seed +% 1, stage), false)
       some(:smuggle(typed)) => {
         note = Message(typed) catch e {
           narration = "Sorry, {e}"
           continue
         }
 
-        return (Show(show.seed, note), false)
+        return (Show(show.seed, stage, note), false)
       }
       some(:quit) => return none
       none => narration = "The umpire can't find that in the rule book."
@@ -71,16 +71,15 @@ fn Usher.ask_what_next(edit self, show: Show, was_replay: Bool, remark: Str) -> 
 // Returns what to say about the spectator's guess.
 fn Usher.play_match(edit self, show: Show) -> Text {
   script = Script(show)
-  stage = @projector.stage
   pause = show.game.final_throw_tick - 1
   build_up = Reel { from: 0, to: pause, ticks_per_frame: 4, highlights: script.highlights() }
-  @projector.run(build_up, tick => (show.frame(stage, tick), script.captions(tick)))
+  @projector.run(build_up, tick => (show.frame(tick), script.captions(tick)))
 
-  if @input is not none { @projector.project((show.frame(stage, pause), guess_prompt)) }
+  if @input is not none { @projector.project((show.frame(pause), guess_prompt)) }
   guess = @read_line() else ""
 
   finale = Reel { ..build_up, from: pause + 1, to: show.last_tick(), ticks_per_frame: 3 }
-  @projector.run(finale, tick => (show.frame(stage, tick), script.captions(tick)))
+  @projector.run(finale, tick => (show.frame(tick), script.captions(tick)))
   "That was match {show.seed}. {show.subject.verdict(guess)}"
 }
 
