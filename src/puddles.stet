@@ -15,15 +15,46 @@ pub type Puddles {
   spots: List<List<Spot>>,
   specks: List<Speck>,
   pub readonly ceiling: Level,
+  // The dots that the whole picture has, and those of its giveaways.
+  pub readonly wax: Set<Dot>,
+  pub readonly giveaways: Set<Dot>,
+}
+  claim @specks.map(speck => speck.dot) == @wax.keys()
+  claim every speck in @specks { speck.is_giveaway == @giveaways.has(speck.dot) }
+  claim is_safe(@specks, @ceiling)
+
+spec fn is_safe(specks: [Speck], level: Int) -> Bool {
+  3 * specks.count(speck => speck.spot.height < level) <= specks.size
+    and 20 * specks.count(speck => speck.spot.height < level and speck.is_giveaway)
+      <= specks.count(speck => speck.is_giveaway)
 }
 
-pub fn Puddles.new(take thaw: Thaw, wax: [Mark], stage: Stage) -> Puddles {
+// These are at most a third of the picture's dots, and at most a twentieth of its giveaways.
+pub spec fn Puddles.keeps_secret(self, shown: [Dot]) -> Bool {
+  3 * shown.size <= @wax.size
+    and 20 * shown.count(dot => @giveaways.has(dot))
+      <= @wax.keys().count(dot => @giveaways.has(dot))
+}
+
+// The dots are those of the marks, and no others.
+pub spec fn are_dots_of(dots: Set<Dot>, marks: [Mark], stage: Stage) -> Bool {
+  every dot: Dot {
+    dots.has(dot) == any mark in marks { stage.dots_along(mark.from, mark.to).has(dot) }
+  }
+}
+
+pub fn Puddles.new(take thaw: Thaw, marks: [Mark], stage: Stage) -> Puddles {
+  claim identical(result.thaw, old thaw) and result.stage == stage
+  claim are_dots_of(result.wax, marks, stage)
+  claim are_dots_of(result.giveaways, marks.filter(mark => mark.ink is :giveaway), stage)
+
   spots = List.filled_by(stage.rows, y => List.filled_by(stage.columns, x => {
     thaw.spot(stage.center_of(stage.left + x, stage.top + y))
   }))
 
-  giveaways = dots_of(stage, wax.filter(mark => mark.ink is :giveaway))
-  specks = dots_of(stage, wax).map(dot => {
+  wax = dots_of(stage, marks)
+  giveaways = dots_of(stage, marks.filter(mark => mark.ink is :giveaway))
+  specks = wax.keys().map(dot => {
     (column, row) = cell_of_dot(dot)
     Speck {
       dot,
@@ -32,10 +63,12 @@ pub fn Puddles.new(take thaw: Thaw, wax: [Mark], stage: Stage) -> Puddles {
     }
   })
 
-  Puddles { stage, thaw, spots, ceiling: safe_ceiling(specks), specks }
+  Puddles { stage, thaw, spots, ceiling: safe_ceiling(specks), specks, wax, giveaways }
 }
 
 fn dots_of(stage: Stage, marks: [Mark]) -> Set<Dot> {
+  claim are_dots_of(result, marks, stage)
+
   var dots = Set<Dot>()
   for mark in marks { dots.extend(stage.dots_along(mark.from, mark.to)) }
   dots
@@ -44,6 +77,8 @@ fn dots_of(stage: Stage, marks: [Mark]) -> Set<Dot> {
 // It stops a little short of a third, since the ducks and the final stone hide a few dots at the
 // end.
 fn safe_ceiling(specks: [Speck]) -> Level {
+  claim is_safe(specks, result)
+
   all_giveaways = specks.count(speck => speck.is_giveaway)
   for level in reverse 1..highest_level {
     shown = specks.count(speck => speck.spot.height < level)
@@ -62,8 +97,18 @@ pub fn Puddles.is_wet(self, column: Int, row: Int, tick: Size) -> Bool? {
 
 // The dots of the wax that the thaw has reached, in the cells that are under water.
 pub fn Puddles.visible_dots(self, tick: Size) -> List<Dot> {
+  claim every dot in result { @wax.has(dot) }
+  claim if tick < @thaw.final_throw_tick { @keeps_secret(result) }
+
   reached = dots_of(@stage, @thaw.visible_wax(tick))
-  @specks
-    .filter(speck => reached.has(speck.dot) and @thaw.is_wet(speck.spot, tick, @ceiling))
-    .map(speck => speck.dot)
+  shown =
+    @specks.filter(speck => reached.has(speck.dot) and @thaw.is_wet(speck.spot, tick, @ceiling))
+  prove @wax.keys().count(dot => @giveaways.has(dot)) == @specks.count(speck => speck.is_giveaway)
+  prove shown.count(speck => @giveaways.has(speck.dot)) == shown.count(speck => speck.is_giveaway)
+  prove if tick < @thaw.final_throw_tick {
+    shown.count(speck => speck.is_giveaway)
+      <= @specks.count(speck => speck.spot.height < @ceiling and speck.is_giveaway)
+  }
+
+  shown.map(speck => speck.dot)
 }

@@ -5,7 +5,7 @@ import ./canvas { Canvas }
 import ./game { Game }
 import ./message { Message }
 import ./picture { hand_drawn }
-import ./puddles { Puddles }
+import ./puddles { Puddles, are_dots_of }
 import ./revenge { Revenge, march_ticks }
 import ./sideline { Mood, sideline_column }
 import ./stage { Stage }
@@ -13,7 +13,20 @@ import ./subject { Subject }
 import ./surface
 import ./thaw { Thaw, flood_ticks }
 
-pub data Show { seed: u32, subject: Subject, game: Game, puddles: Puddles, revenge: Revenge }
+pub type Show {
+  pub readonly seed: u32,
+  pub subject: Subject,
+  pub readonly game: Game,
+  pub readonly puddles: Puddles,
+  pub readonly revenge: Revenge,
+}
+  claim @puddles.thaw.final_throw_tick == @game.final_throw_tick
+  claim are_dots_of(@puddles.wax, @game.tape.wax, @puddles.stage)
+  claim are_dots_of(
+    @puddles.giveaways,
+    @game.tape.wax.filter(mark => mark.ink is :giveaway),
+    @puddles.stage,
+  )
 
 pub fn Show.new(seed: u32, stage: Stage, message: Message? = none) -> Show {
   var rng = random.new(seed)
@@ -33,6 +46,13 @@ pub fn Show.revenge_tick(self) -> Size { @reveal_tick() + 420 }
 pub fn Show.last_tick(self) -> Size { @revenge_tick() + march_ticks + 200 }
 
 pub fn Show.frame(self, tick: Size) -> Canvas {
+  // The only dots in a frame are those that the water shows at that very tick, and until the final
+  // stone they keep the secret.
+  claim before Canvas.dot(_, x, y, _) {
+    shown = @puddles.visible_dots(tick)
+    shown.has((x, y)) and (tick >= @game.final_throw_tick or @puddles.keeps_secret(shown))
+  }
+
   stage = @puddles.stage
   var canvas = Canvas(stage.width, stage.height(), :cream)
   sideline.draw_sideline(edit canvas, stage, @game, tick)

@@ -37,6 +37,8 @@ fn paint(at: Point, grain: Int) -> (Char, Color, Color) {
 
 // The water washes out the paint, and shows the wax that it has reached.
 pub fn draw_water(edit canvas: Canvas, puddles: Puddles, tick: Size) {
+  claim before Canvas.dot(_, x, y, _) { puddles.visible_dots(tick).has((x, y)) }
+
   stage = puddles.stage
   for row in stage.top..stage.top + stage.rows {
     for column in stage.left..stage.left + stage.columns {

@@ -38,7 +38,7 @@ pub type Thaw {
   traces: List<Trace>,
   // The level that the water has reached at the final throw.
   high_water: Level,
-  final_throw_tick: Size,
+  pub readonly final_throw_tick: Size,
 }
   claim keeps_secret(@traces, @high_water)
 

@@ -5,6 +5,7 @@ import ./projector { Projector, Reel }
 import ./replay
 import ./script { Captions, Script }
 import ./show { Show }
+import ./surface
 
 // `input` is none if the spectator isn't to be asked anything, or has no more to say.
 pub data Usher { projector: Projector, input: io.Reader? }
@@ -70,6 +71,10 @@ fn Usher.ask_what_next(edit self, show: Show, was_replay: Bool, remark: Str) -> 
 
 // Returns what to say about the spectator's guess.
 fn Usher.play_match(edit self, show: Show) -> Text {
+  // The guess comes before any frame of the final stone, and the replay's wax stays out of it.
+  claim before Show.frame(_, tick) { tick < show.game.final_throw_tick or Usher.read_line called }
+  claim never uses surface.draw_mark
+
   script = Script(show)
   pause = show.game.final_throw_tick - 1
   build_up = Reel { from: 0, to: pause, ticks_per_frame: 4, highlights: script.highlights() }
