@@ -1,4 +1,5 @@
 import server/scenarios { CommandResult, run_command, start_command }
+import ./fixtures { dots_in }
 
 fn with_program(scene: fn()) { scenarios.run(main, autostart: false, scene) }
 
@@ -94,5 +95,33 @@ test "the menu replays, moves on, takes a message and survives nonsense" with sc
     ] {
       rest = rest.cut_text(expected).1 else panic("missing: {expected}")
     }
+  })
+}
+
+fn count_dots(frame: Str) -> Size { dots_in([frame]).size }
+
+// `frames` are all that the program printed for a match that draws ZEBRA.
+fn expect_a_surprise(frames: [Str]) {
+  guess = frames.find_where(frame => frame.contains("What are they drawing?")) else panic("it asks")
+  flood = frames.find_where(frame => frame.contains("ZEBRA")) else panic("it tells")
+  expect guess < flood and count_dots(frames[guess]) > 0
+  expect frames[..=guess].all(frame => 3 * count_dots(frame) <= count_dots(frames[flood]))
+}
+
+test "a friend with a ticket sees a third at most before the guess, in a pipe" with scenarios {
+  with_program(() => {
+    code = run_command("-m zebra --make-ticket").stdout.trim()
+    run = run_command("-t {code} --color always", input: "a horse\n")
+    expect_a_surprise(run.stdout.split_text("\n\n").list())
+  })
+}
+
+test "a friend with a ticket sees a third at most before the guess, on a terminal" with scenarios {
+  with_program(() => {
+    code = run_command("-m zebra --make-ticket").stdout.trim()
+    process = start_command("-t {code} --speed 20", has_terminal: true)
+    process.type_text("a horse\nq\n")
+    expect process.wait_for_exit(1m) == 0
+    expect_a_surprise(process.terminal_output().split_text("\u{1b}[H").list())
   })
 }

@@ -1,5 +1,6 @@
 import ./canvas { is_dots }
 import ./fixtures { small }
+import ./message { Message }
 import ./show { Show }
 
 // The rink's wax, with everything else blanked out.
@@ -10,7 +11,8 @@ fn wax_of(canvas: Canvas) -> List<List<Char>> {
 }
 
 test "the replay ends with the very dots that the flood revealed" {
-  afternoon = Show(u32(each(1..=6)), small)
+  afternoon =
+    Show(u32(each(1..=6)), small, if each(false, true) { Message("Pub at 8?") } else { none })
   played = afternoon.game
   var flooded = Canvas(small.width, small.height(), :ice)
   surface.draw_water(edit flooded, afternoon.puddles, afternoon.reveal_tick())

@@ -32,7 +32,7 @@ const sideshows = [
   "A sweeper asks if it's too late to take up darts.",
 ]
 
-pub fn Script.new(show: Show) -> Script {
+pub fn Script.new(show: Show) -> Script uses nothing {
   var narration = main_story(show)
   for line in side_stories(show) {
     // A side story waits for a lull, and is dropped if the match ends first.

@@ -1,6 +1,7 @@
 import ./fixtures { small }
 import ./message { Message }
 import ./stage { Stage, least_width }
+import ./subject { Subject }
 
 test "captions fit, stay up long enough to read, and are all in the highlights" (
   seed: u16,
@@ -47,4 +48,15 @@ test "the size of the terminal changes neither the match nor its captions" {
   (narrow, wide) = (Show(seed, small, note), Show(seed, Stage.within(200, 60), note))
   expect narrow.game.tape.wax == wide.game.tape.wax
   expect Script(narrow) == Script(wide)
+}
+
+test "until the flood, no caption or frame depends on the subject, except through the wax" {
+  afternoon = Show(u32(each(1..=2)), small, Message("zebra"))
+  var swapped = copy afternoon
+  swapped.subject = each(Subject.portrait(:owl), Subject.note(Message("Pub at 8?")))
+  (script, other) = (Script(afternoon), Script(swapped))
+  for tick in 0..afternoon.reveal_tick() { expect script.captions(tick) == other.captions(tick) }
+  for tick in 0..afternoon.reveal_tick() by 170 {
+    expect afternoon.frame(tick).lines(true) == swapped.frame(tick).lines(true)
+  }
 }

@@ -28,7 +28,8 @@ pub type Show {
     @puddles.stage,
   )
 
-pub fn Show.new(seed: u32, stage: Stage, message: Message? = none) -> Show {
+// It can use no clock and no outside randomness, so its arguments decide everything.
+pub fn Show.new(seed: u32, stage: Stage, message: Message? = none) -> Show uses nothing {
   var rng = random.new(seed)
 
   about = Subject.choose(seed, message)
@@ -45,7 +46,7 @@ pub fn Show.revenge_tick(self) -> Size { @reveal_tick() + 420 }
 
 pub fn Show.last_tick(self) -> Size { @revenge_tick() + march_ticks + 200 }
 
-pub fn Show.frame(self, tick: Size) -> Canvas {
+pub fn Show.frame(self, tick: Size) -> Canvas uses nothing {
   // The only dots in a frame are those that the water shows at that very tick, and until the final
   // stone they keep the secret.
   claim before Canvas.dot(_, x, y, _) {

@@ -1,5 +1,6 @@
 import ./fixtures { dots_in, expect_faithful, intended_picture, piped, small }
 import ./stage { Dot }
+import ./tape { Mark }
 
 fn text_at(afternoon: Show, tick: Size) -> Text { afternoon.frame(tick).lines(false).join("\n") }
 
@@ -54,16 +55,15 @@ test "a fast stone doesn't start its line early" {
 
 fn dots_at(afternoon: Show, tick: Size) -> Set<Dot> { dots_in(afternoon.frame(tick).lines(false)) }
 
+fn dots_laid(afternoon: Show, is_wanted: fn(Mark) -> Bool) -> Set<Dot> {
+  marks = afternoon.game.tape.wax.filter(is_wanted)
+  Set.of(marks.flat_map(mark => copy afternoon.puddles.stage.dots_along(mark.from, mark.to)[..]))
+}
+
 // Measures the frames themselves, against the one that reveals the picture.
 fn expect_secret_kept(afternoon: Show) {
-  stage = afternoon.puddles.stage
   revealed = dots_at(afternoon, afternoon.reveal_tick())
-  var giveaways = Set<Dot>()
-  for mark in afternoon.game.tape.wax {
-    if mark.ink is :giveaway { giveaways.extend(stage.dots_along(mark.from, mark.to)) }
-  }
-
-  giveaways.retain_all(revealed)
+  giveaways = dots_laid(afternoon, mark => mark.ink is :giveaway).intersection(revealed)
   guess_tick = afternoon.game.final_throw_tick - 1
   for tick in [guess_tick / 2, guess_tick - 200, guess_tick] {
     shown = dots_at(afternoon, tick)
@@ -90,4 +90,29 @@ test "there's still something to guess from" {
   afternoon = Show(u32(each(1..=6)), each(small, piped))
   shown = dots_at(afternoon, afternoon.game.final_throw_tick - 1)
   expect 5 * shown.size >= dots_at(afternoon, afternoon.reveal_tick()).size
+}
+
+test "the flood shows every giveaway, and all the rest that no duck or stone is sitting on" {
+  sized = each(small, piped, Stage.within(320, 80))
+  afternoon = if each(true, false) {
+    Show(u32(each(1..=6)), sized)
+  } else {
+    Show(1, sized, Message("Congratulations on your new job Sam!"))
+  }
+
+  revealed = dots_at(afternoon, afternoon.reveal_tick())
+  wax = dots_laid(afternoon, _ => true)
+  expect wax.has_all(revealed) and 100 * revealed.size >= 98 * wax.size
+  expect revealed.has_all(dots_laid(afternoon, mark => mark.ink is :giveaway))
+}
+
+test "a frame's wax has been laid already, and has blue behind it" {
+  afternoon = Show(each(1, 2), small)
+  blues = ["25m", "26m", "32m"]
+  for tick in 0..afternoon.reveal_tick() by 53 {
+    expect dots_laid(afternoon, mark => mark.tick <= tick).has_all(dots_at(afternoon, tick))
+    for run in afternoon.frame(tick).lines(true).join("").split_text("\u{1b}[48;5;") {
+      expect dots_in([run]).is_empty() or blues.any(blue => run.starts_with(blue))
+    }
+  }
 }

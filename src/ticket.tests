@@ -19,3 +19,9 @@ test "a ticket with one wrong letter, or without its end, is refused" {
     if typo != code { expect Ticket.read(typo) is none }
   }
 }
+
+test "decoding a ticket's letters doesn't show its words" (seed: u32) {
+  code = Ticket { seed, message: Message("surprise birthday") }.code()
+  bytes = codec.from_base32_exact(code.upper_ascii(), unpadded) else panic("it's base 32")
+  expect not bytes.contains("SURPRISE") and not bytes.contains("BIRTHDAY")
+}
