@@ -1,7 +1,10 @@
 import random
 import ./fixtures { expect_faithful }
 import ./game
+import ./geometry { rink_length }
 import ./picture { hand_drawn }
+import ./reader { known_letters, read_line }
+import ./subject { Subject }
 
 const alphabet = "ABCDEFGHIJKLMNOPQRSTUVWXYZ0123456789.,!?'\"-+=:/()&♥ "
 
@@ -45,4 +48,92 @@ test "the stones draw every character, at its largest and its smallest" {
   letter = alphabet.trim().char_list()[each(0..alphabet.char_count() - 1)]
   expect_drawn(Message("{letter}"), 1)
   expect_drawn(Message("{"{letter}".repeat(15)} {"{letter}".repeat(15)} {"{letter}".repeat(4)}"), 1)
+}
+
+// Reads the giveaways of the picture that a show would draw. The layout only lends its ruled lines.
+fn read_back(note: Message) -> List<Text> {
+  (count, zoom) = (note.lines().size, scale(note.lines()))
+  var rows = List.filled(count, List<Point>())
+  for stroke in Subject.choose(1, note).picture() {
+    if stroke.ink is not :giveaway { continue }
+    for at in stroke.path {
+      // The letters are inside the border and clear of the seal.
+      expect 18.0 < at.x < 178.0 and 9.0 < at.y < 91.0
+
+      y = (at.y - page_center.y) / zoom.y + block_height(count) / 2.0
+      row = ((y + 1.0) / line_height).floor()
+      x = (at.x - rink_length / 2.0 - page_center.x) / zoom.x
+      rows[row.to_int() else panic("it's finite")].push(point(x, y - row * line_height))
+    }
+  }
+
+  // At any less, a letter would be under four dots wide on the smallest stage.
+  expect min(zoom.x, zoom.y) >= 1.1
+  rows.map(ink => read_line(ink) else "(illegible)")
+}
+
+// Tries every way to break the words into three lines.
+fn fits_unsplit(text: Str) -> Bool {
+  words = text.words().list()
+  for first in 0..=words.size {
+    for second in first..=words.size {
+      lines = [words[..first], words[first..second], words[second..]]
+      if lines.all(line => line.join(" ").char_count() <= 15) { return true }
+    }
+  }
+
+  false
+}
+
+test "the picture of a message spells it out" {
+  expect read_back(Message("Happy birthday Gran <3")) == ["HAPPY", "BIRTHDAY", "GRAN ♥"]
+  expect read_back(Message("Congratulations on your new job Sam!"))
+    == ["CONGRATULATIONS", "ON YOUR NEW", "JOB SAM!"]
+}
+
+test "any message can be read from its picture, in whole words if they fit" (
+  length: Length,
+  seed: u32,
+) {
+  note = random_message(length, seed)
+  lines = read_back(note)
+  expect lines.join("").replace(" ", "") == note.text.replace(" ", "")
+  expect lines.all(line => note.text.contains(line))
+  if fits_unsplit(note.text) { expect lines.join(" ") == note.text }
+}
+
+test "every character looks like itself, at its largest and its smallest" {
+  letter = "{alphabet.trim().char_list()[each(0..alphabet.char_count() - 1)]}"
+  expect read_back(Message(letter)) == [letter]
+
+  lines = [letter.repeat(15), letter.repeat(15), letter.repeat(4)]
+  expect read_back(Message(lines.join(" "))).join(" ") == lines.join(" ")
+}
+
+test "the font has no character that the specimen lacks" {
+  for code in 0..0x3000 {
+    letter = Char.of(u32(code)) else continue
+    expect can_draw(letter) == (letter == ' ' or known_letters().has(letter))
+  }
+}
+
+table Piece | typed: Str    | drawn: Str? {
+  word      | "Kilimanjaro" | "KILIMANJARO"
+  letter    | "q"           | "Q"
+  heart     | "<3"          | "♥"
+  curly     | "it’s"        | "IT'S"
+  accent    | "né"          | none
+  less      | "<"           | none
+}
+
+type Pieces = List<Piece> where it.size <= 8
+
+test "a message is taken whole, or refused" (pieces: Pieces) {
+  typed = pieces.map(piece => piece.typed).join(" \t")
+  wanted = pieces.filter_map(piece => piece.drawn).join(" ")
+  if pieces.all(piece => piece.drawn is not none) and 1 <= wanted.char_count() <= 36 {
+    expect Message(typed).text == wanted
+  } else {
+    expect Message(typed) fails _
+  }
 }

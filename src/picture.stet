@@ -110,3 +110,15 @@ test "a curve passes through its knots, in even steps" {
     expect distance(path[i - 1], path[i]).is_near(spacing, 0.001)
   }
 }
+
+test "a hand only nudges each stroke, and keeps its ink" (seed: u32) {
+  picture = strokes(:outline, [oval(86.0, 50.0, 11.0, 11.0), curve([(-96, 9), (72, 91)])])
+    + strokes(:giveaway, [curve([(0, 20), (0, 23)]), curve([(-60, 80), (-50, 60), (-40, 80)])])
+  var rng = random.new(seed)
+  drawn = hand_drawn(picture, edit rng)
+  expect drawn.map(stroke => stroke.ink) == picture.map(stroke => stroke.ink)
+  for index, stroke in picture {
+    expect stroke.path.all(at => drawn[index].path.any(other => distance(at, other) < 4.5))
+    expect drawn[index].path.all(at => stroke.path.any(other => distance(at, other) < 4.5))
+  }
+}

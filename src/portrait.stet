@@ -218,3 +218,22 @@ test "a portrait leaves the stones room to turn" {
     expect stroke.path.all(at => 6.0 <= at.x <= 214.0 and 5.5 <= at.y <= 94.5)
   }
 }
+
+test "a portrait's eyes are giveaways, and so is a good part of the rest" {
+  (animal, eye) = each(
+    (Animal.walrus, (16.0, 33.0)),
+    (Animal.octopus, (14.0, 38.0)),
+    (Animal.moose, (10.0, 35.0)),
+    (Animal.owl, (15.0, 43.0)),
+    (Animal.pufferfish, (-11.0, 42.0)),
+    (Animal.elephant, (13.0, 37.0)),
+  )
+  picture = animal.portrait()
+  eyes = picture.filter(
+    stroke => stroke.path.all(at => (at.x - 110.0 - eye.0).hypot(at.y - eye.1) < 11.0)
+  )
+  expect not eyes.is_empty() and eyes.all(stroke => stroke.ink is :giveaway)
+
+  hidden = picture.filter(stroke => stroke.ink is :giveaway)
+  expect 5 * hidden.sum(stroke => stroke.path.size) >= picture.sum(stroke => stroke.path.size)
+}

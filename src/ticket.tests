@@ -25,3 +25,9 @@ test "decoding a ticket's letters doesn't show its words" (seed: u32) {
   bytes = codec.from_base32_exact(code.upper_ascii(), unpadded) else panic("it's base 32")
   expect not bytes.contains("SURPRISE") and not bytes.contains("BIRTHDAY")
 }
+
+test "a ticket carries every character, and the message with the most bytes" {
+  text = each("abcdefghijklmnopqrstuvwxyz0123456789", ".,!?'\"-+=:/()& <3 ’", "<3".repeat(36))
+  ticket = Ticket { seed: each(0, 4_294_967_295), message: Message(text) }
+  expect Ticket.read(ticket.code()) == ticket
+}
