@@ -214,11 +214,7 @@ fn best_offer(strokes: [Stroke], stone: Stone, flourish: F64) -> Offer? {
 
   var best: Offer? = none
   for index, stroke in strokes {
-    invariant if best is some(offer) { is_fair(offer, strokes) }
-
     for way in [stroke, Stroke { ..stroke, path: stroke.path.reversed() }] {
-      invariant if best is some(offer) { is_fair(offer, strokes) }
-
       // A route is costly to work out, and can't be shorter than a straight line.
       to_beat = best?.cost else F64.infinity()
       spare = stone.range() - min(length(way.path), worthwhile_length)

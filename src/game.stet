@@ -80,6 +80,7 @@ fn Rink.tick(edit self, throw: Throw? = none, collects: Bool = false) {
       )
     }
 
+    // A stone that draws has a sweeper in reach, so the sheet will move it just as it planned.
     invariant every done in 0..stone_count {
       if crayons[done] is not none {
         sheet.stones[done] is some(stone) and stone.is_moving() and @crew.can_reach(done, stone.at)

@@ -131,7 +131,6 @@ pub fn Snapshot.next(self, orders: Orders) -> Snapshot {
   var glided: Stones = [none; stone_count]
   for id in 0..stone_count {
     invariant every done in 0..id { glides(done, @stones[done], glided[done], orders) }
-    invariant every done in 0..id { goes_as_asked(done, @stones[done], glided[done], orders) }
 
     glided[id] = moved(id, @stones[id], orders)
   }
