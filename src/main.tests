@@ -125,3 +125,13 @@ test "a friend with a ticket sees a third at most before the guess, on a termina
     expect_a_surprise(process.terminal_output().split_text("\u{1b}[H").list())
   })
 }
+
+test "the menu's message and its replay are the same ones that the options give" with scenarios {
+  with_program(() => {
+    from_menu = run_command("-s 4", input: "\nm hello\n\nr\n").stdout
+    expect from_menu.contains(run_command("-s 4 -m hello --wax --no-questions").stdout)
+
+    (build_up, _) = run_command("-s 4 -m hello").stdout.cut_text("That was match")
+    expect from_menu.contains(build_up)
+  })
+}

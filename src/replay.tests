@@ -26,3 +26,13 @@ test "the replay starts on clean ice, and names the stone that draws first" {
   expect wax_of(frame(played, small, first.tick - 1)).all(row => row.all(glyph => glyph == ' '))
   expect captions(played, first.tick).aside == "Crayon down: {player(first.stone).title}"
 }
+
+test "the replay shows a stone's wax in the color of its name" {
+  played = Show(1, small).game
+  first = played.tape.wax[0].stone
+  others_start = played.tape.wax.first_where(mark => mark.stone != first) else panic("they share")
+  screen = frame(played, small, others_start.tick - 1).lines(true).join("")
+  inked = screen.split_text("\u{1b}[38;5;").filter(run => run.char_list().any(is_dots))
+  expect first != 0 and not inked.is_empty()
+  expect inked.all(run => run.starts_with("{crayon(player(first)).code}m"))
+}

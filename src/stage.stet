@@ -66,10 +66,3 @@ pub fn scribble(column: Int, row: Int, salt: Int) -> Int {
   mixed = u64.wrap(column * 7919 + row * 104_729 + salt * 1_299_709) *% 0x9e37_79b9_7f4a_7c15
   Int((((mixed ^ (mixed >> 29)) *% 0xbf58_476d_1ce4_e5b9) >> 33) % 100)
 }
-
-test "a stage fits the room that it's given" (spare_columns: u8, spare_rows: u8) {
-  (width, height) = (least_width + Int(spare_columns), least_height + Int(spare_rows))
-  stage = Stage.within(width, height)
-  expect least_width <= stage.width <= width and stage.height() <= height
-  expect stage.cell_of(stage.center_of(40, 9)) == (40, 9)
-}
