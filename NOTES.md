@@ -4,14 +4,17 @@
 - The spec doesn't say that a stone leaves wax everywhere it goes. Here a stone can lift its crayon,
   so that the way from the hack to a line doesn't spoil the picture. Is that what the owner meant?
 - "Unguessable" can't be measured, so rule 3 stands in for it with shares of the wax.
+- A friend who adds `--wax` to a ticket goes straight to the replay, and reads the message without
+  the flood. That's allowed, since they asked for it. Should rule 6 refuse it?
 
 ## Rules that must always hold
 1. Every line that I see was really traveled by a stone, and the replay shows that same wax.
 2. A stone changes course only by its curl, a broom that can reach it, or a collision. It never jumps.
 3. I can't tell what the picture is until the final stone. Wax on dry ice is invisible, and before
    that stone at most a third of the wax shows, and at most a twentieth of the giveaways (a face, or
-   a message's letters).
-4. By the end I see the whole picture, with no stray lines.
+   a message's letters). Both shares hold in the dots on my screen, as well as in the stones' steps.
+4. By the end I see the whole picture, with no stray lines. Neither a gap nor a stray is over 1.5,
+   which is about a dot of an 80-column terminal.
 5. The same seed and message always give the same match.
 6. My friend gets the message that I wrote, and can't read it before the flood. A message that can't
    be drawn is refused, never cut short.
@@ -24,8 +27,8 @@
 - An end is worth one point, to the team that's nearest the button if it's in the house. The final
   stone always stops on the button, and the umpire never counts it.
 - The ice melts last over the giveaways, so the island's outline hints at where they are.
-- The shares in rule 3 hold both in the stones' steps and in the dots on the screen. So the water
-  may stop rising some seconds early, by an amount that depends on the terminal's size.
+- The water may stop rising a while before the final stone, to keep rule 3. When it stops, and so
+  when a duck lands, can depend on the terminal's size. The stones and the captions don't.
 - A message is drawn in capitals, on up to three lines. Words are split only if nothing else fits.
 - A ticket is scrambled, not encrypted. Anyone with the program can play it.
 - At the menu, an empty line quits. Once the input ends, nothing more is asked.

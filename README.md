@@ -34,26 +34,47 @@ larger one. A pipe or a file gets the highlights as stills, in color only with `
 The picture is never put on the screen. The stones share out its strokes (src/conspiracy.stet), and
 ask their sweepers for the brushing that will get them there (src/route.stet). The sheet works out
 where they really go (src/sheet.stet), and a tape records that, with the wax (src/tape.stet). The
-show and the replay are both drawn from that tape. No collision is scripted: a stone that's knocked
-off its line leaves the rest for another.
+show and the replay are both drawn from that tape. The water is fitted to the screen, so that it
+shows few enough dots (src/puddles.stet). No collision is scripted: a stone that's knocked off its
+line leaves the rest for another.
 
 ## How sure it is
 
-**Proved**
-- On the tape, a stone enters at the hack, never jumps, and leaves only when it's at rest. Its
-  course changes only by its curl and by a broom that's within reach, unless it's touching another
-  stone or the boards. How it bounces then is only tested.
-- Every bit of wax on the tape is one step that a stone took.
-- The wax that the thaw hands over for drawing is wax from the tape. Before the final throw, that's
-  at most a third of it, and at most a twentieth of the giveaways, such as a face or a message's
-  letters. After the flood, it's as much as has been laid. Which strokes are giveaways was judged
-  by eye.
+Distances are in the rink's units. It's 220 long, and a dot of an 80-column terminal is about 1.5.
 
-**Only tested**
-- The frames show wax only under water and only where a stone went, and the replay ends with the
-  same dots as the flood.
-- The stones draw the whole picture and no stray lines. That they finish at all is checked on every
-  run: the program would panic after 30 ends. None of 16,000 trial matches took more than 7.
-- A seed always gives the same match, and no caption names the picture early.
-- A message loses no letter, a ticket reads back as it was written, and a mistyped one is refused.
+**Proved**
+- A stone enters at the hack when it's thrown, never jumps, and leaves only when it's at rest. Its
+  course changes only by its curl, by a broom that's within reach, or by a collision (src/laws.stet).
+- A knock takes two stones that touch and are closing, and trades their speeds along the line
+  between them. The boards mirror a stone that's heading into them. Mere touching changes nothing.
+- Every bit of wax on the tape is one step that a stone took.
+- In a finished match, both ends of every step of wax are within 1.5 of the picture that the stones
+  were given, and every point of that picture is within 1.5 of the wax. That holds for giveaways and
+  for other lines separately, so neither can pass for the other (src/likeness.stet).
+- Every dot that a frame of the match draws belongs to the tape's wax. Before the final throw, a
+  frame draws at most a third of the wax's dots, and at most a twentieth of the giveaways' dots, on
+  a stage of any size. The same shares hold in steps. No later frame is drawn until the time for a
+  guess is past.
+- A match, its frames and its captions use no clock and no outside randomness. The compiler checks
+  that one.
+
+**Checked on every run**
+- That the stones finish. One that can't keep to its line hands it to another, and the program would
+  panic after 30 ends. None of 16,800 trial matches took more than 6.
+
+**Only tested,** which is where the proofs stop
+- That the stones are given the right picture. A reader in the tests spells each message back from
+  its picture, by the letters' shapes in src/specimen.txt. The wobble that's added afterward is only
+  tested to be small. That specimen, the portraits and which of their strokes are giveaways were
+  judged by eye.
+- Which dots a step covers, and turning those into Braille. The tests count the shares again in
+  whole frames, and the third in what a pipe and a terminal get.
+- That there's something to see: some lines show before the guess, and the flood shows every dot
+  that no duck or stone is sitting on. That the thaw lets go of all the wax by then is proved.
+- A frame's wax has water behind it and has already been laid. The replay ends with the same dots as
+  the flood.
+- The captions and the scenery give nothing away before the flood.
+- A message is taken whole or refused, a ticket reads back as it was written and doesn't show its
+  words, and a mistyped one is refused.
+- Sweepers don't jump, and a knock keeps momentum and energy.
 - The trigonometry and distances, which the proofs take as they are.
