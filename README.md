@@ -44,9 +44,10 @@ Distances are in the rink's units. It's 220 long, and a dot of an 80-column term
 
 **Proved**
 - A stone enters at the hack when it's thrown, never jumps, and leaves only when it's at rest. Its
-  course changes only by its curl, by a broom that's within reach, or by a collision (src/laws.stet).
+  course changes only by its curl, by a broom that's within reach, or by a collision.
 - A knock takes two stones that touch and are closing, and trades their speeds along the line
   between them. The boards mirror a stone that's heading into them. Mere touching changes nothing.
+  These laws are in src/laws.stet.
 - Every bit of wax on the tape is one step that a stone took.
 - In a finished match, both ends of every step of wax are within 1.5 of the picture that the stones
   were given, and every point of that picture is within 1.5 of the wax. That holds for giveaways and

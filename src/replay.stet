@@ -19,7 +19,7 @@ table crayon(owner: Player) -> Color {
   :rocco   => :lagoon
 }
 
-pub fn frame(game: Game, stage: Stage, tick: Size) -> Canvas {
+pub fn frame(game: Game, stage: Stage, tick: Size) -> Canvas uses nothing {
   var canvas = Canvas(stage.width, stage.height(), :cream)
   sideline.draw_sideline(edit canvas, stage, game, tick)
   sideline.draw_umpire(edit canvas, sideline_column(stage, 32), stage.ground_row(), :staring)
@@ -46,7 +46,7 @@ pub fn frame(game: Game, stage: Stage, tick: Size) -> Canvas {
   canvas
 }
 
-pub fn captions(game: Game, tick: Size) -> Captions {
+pub fn captions(game: Game, tick: Size) -> Captions uses nothing {
   var artists = List<Str>()
   for id, ink in game.sheet_at(tick).orders.crayons {
     if ink is not none { artists.push(player(id).title) }

@@ -143,7 +143,7 @@ fn Script.remark_at(self, tick: Size) -> Remark? {
   @remarks.last_where(remark => remark.tick <= tick < remark.tick + 2 * reading_ticks)
 }
 
-pub fn Script.captions(self, tick: Size) -> Captions {
+pub fn Script.captions(self, tick: Size) -> Captions uses nothing {
   line = @narration.last_where(line => line.tick <= tick) else panic("the story starts at tick 0")
   aside = @remark_at(tick).map(remark => "{player(remark.speaker).title}: \"{remark.words}\"")
   Captions { narration: line.words, aside: aside else "" }

@@ -1,5 +1,4 @@
 // Where everything goes in a frame: the sky, the rink between its boards, and the captions.
-import arrays
 import ./canvas { dots_across, dots_down }
 import ./geometry { Point, point, rink_length, rink_width }
 
@@ -47,7 +46,13 @@ pub fn Stage.dot_of(self, at: Point) -> Dot {
 
 // The dots of one step of a stone. They're close enough to leave no gaps on the largest stage.
 pub fn Stage.dots_along(self, from: Point, to: Point) -> [Dot; 5] {
-  arrays.map([0.0, 0.25, 0.5, 0.75, 1.0], part => @dot_of(from.mix(to, part)))
+  [
+    @dot_of(from.mix(to, 0.0)),
+    @dot_of(from.mix(to, 0.25)),
+    @dot_of(from.mix(to, 0.5)),
+    @dot_of(from.mix(to, 0.75)),
+    @dot_of(from.mix(to, 1.0)),
+  ]
 }
 
 pub fn cell_of_dot(dot: Dot) -> (Size, Size) { (dot.0 / dots_across, dot.1 / dots_down) }
