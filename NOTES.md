@@ -12,8 +12,7 @@
 2. A stone changes course only by its curl, a broom that can reach it, or a collision. It never jumps.
 3. I can't tell what the picture is until the final stone. Wax on dry ice is invisible, and before
    that stone at most a third of the wax shows, and at most a twentieth of the giveaways (a face, or
-   a message's letters). Both shares hold in the dots on my screen,
-   as well as in the stones' steps.
+   a message's letters). Both shares hold in the dots on my screen, as well as in the stones' steps.
 4. By the end I see the whole picture, with no stray lines. Neither a gap nor a stray is over 1.5,
    which is about a dot of an 80-column terminal.
 5. The same seed and message always give the same match.
