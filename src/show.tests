@@ -1,4 +1,6 @@
 import ./fixtures { dots_in, expect_faithful, intended_picture, piped, small }
+import ./geometry { distance }
+import ./sheet { hack }
 import ./stage { Dot }
 import ./tape { Mark }
 
@@ -113,6 +115,15 @@ test "a frame's wax has been laid already, and has blue behind it" {
     expect dots_laid(afternoon, mark => mark.tick <= tick).has_all(dots_at(afternoon, tick))
     for run in afternoon.frame(tick).lines(true).join("").split_text("\u{1b}[48;5;") {
       expect dots_in([run]).is_empty() or blues.any(blue => run.starts_with(blue))
+    }
+  }
+}
+
+test "no stone is thrown through one that has stopped on the hack" {
+  for sheet in Show(each(140, 3036), small).game.tape.snapshots {
+    throw = sheet.orders.throw else continue
+    for id, stone in sheet.stones {
+      if id != throw.stone and stone is some(other) { expect distance(other.at, hack) > 5.0 }
     }
   }
 }
