@@ -124,6 +124,7 @@ pub data Snapshot {
 }
 
 pub fn Snapshot.next(self, orders: Orders) -> Snapshot {
+  require orders.throw is none or @is_hack_clear()
   claim every id in 0..stone_count { is_lawful(self, result, id) }
   claim every id in 0..stone_count { goes_as_asked(id, @stones[id], result.stones[id], orders) }
   claim identical(result.orders, orders)
@@ -148,6 +149,11 @@ pub fn Snapshot.next(self, orders: Orders) -> Snapshot {
 }
 
 pub fn Snapshot.is_still(self) -> Bool { @stones.all(stone => not (stone?.is_moving() else false)) }
+
+// Whether there's room to put a stone down for a throw.
+pub fn Snapshot.is_hack_clear(self) -> Bool {
+  not @stones.any(stone => stone is some(out) and are_touching(out.at, hack))
+}
 
 // The nearest other stone, if it's close enough to exchange a glance with.
 pub fn Snapshot.neighbor(self, id: StoneId) -> StoneId? {
