@@ -24,6 +24,7 @@
   seed also picks the throws, the thaw, the commentary and one of four revenges.
 - Each stone has its own weight, size of swerve and taste for collisions, as well as its own lines.
 - The boards count as a collision, and sweeping turns a stone far more sharply than it does in life.
+- A throw waits until the hack is clear. If a stone stays there, the end has no more throws.
 - An end is worth one point, to the team that's nearest the button if it's in the house. The final
   stone always stops on the button, and the umpire never counts it.
 - The ice melts last over the giveaways, so the island's outline hints at where they are.

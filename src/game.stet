@@ -114,7 +114,9 @@ fn Rink.play_end(edit self, edit rng: Rng) -> End {
   lead = rng.below(stone_count)
   var thrown = 0, next_throw = 0
   loop {
-    wants_throw = thrown < stone_count and @conspiracy.has_strokes_to_give()
+    // A stone that stops on the hack cuts the end short, unless another knocks it away.
+    wants_throw =
+      thrown < stone_count and @conspiracy.has_strokes_to_give() and @tape.now().is_hack_clear()
     if wants_throw and @tape.last_tick() >= next_throw and @crew.is_ready_for_a_throw() {
       id = (lead + thrown) % stone_count
       heading = rng.between(-1500, 1500).floor_mod(full_turn)
