@@ -1,5 +1,5 @@
 import ./fixtures { dots_in, expect_faithful, intended_picture, piped, small }
-import ./geometry { distance }
+import ./geometry { distance, distance_to_boards }
 import ./sheet { hack }
 import ./stage { Dot }
 import ./tape { Mark }
@@ -126,4 +126,20 @@ test "no stone is thrown through one that has stopped on the hack" {
       if id != throw.stone and stone is some(other) { expect distance(other.at, hack) > 5.0 }
     }
   }
+}
+
+// How far the deepest stone gets into the boards. One step can take it up to 2 before it rebounds.
+fn depth_in_boards(afternoon: Show) -> F64 {
+  var depth = 0.0
+  for sheet in afternoon.game.tape.snapshots {
+    for stone in sheet.stones {
+      if stone is some(out) { depth = max(depth, -distance_to_boards(out.at)) }
+    }
+  }
+
+  depth
+}
+
+test "a stone that shuns the house isn't swept through the boards behind it" {
+  expect depth_in_boards(Show(each(2215, 20_241), small)) < 2.0
 }
