@@ -143,3 +143,8 @@ fn depth_in_boards(afternoon: Show) -> F64 {
 test "a stone that shuns the house isn't swept through the boards behind it" {
   expect depth_in_boards(Show(each(2215, 20_241), small)) < 2.0
 }
+
+test "the boards keep every stone in" (seed: u32, has_note: Bool) {
+  afternoon = Show(seed, small, if has_note { Message("?") } else { none })
+  expect depth_in_boards(afternoon) < 2.0
+}
