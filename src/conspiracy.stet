@@ -4,7 +4,7 @@
 import random { Rng }
 import ./cast { player }
 import ./crew { Crew }
-import ./geometry { Point, distance, distance_to_boards, point }
+import ./geometry { Point, distance, distance_to_boards, is_on_rink, point }
 import ./likeness { has_point, is_beside, is_in, is_part_of }
 import ./picture { Picture, Stroke, length }
 import ./route { Move, Route, covers, sweep_toward }
@@ -132,7 +132,7 @@ fn Conspiracy.pursue_errand(edit self, id: StoneId, stone: Stone, sheet: Snapsho
     :drawing(route) => route.follow(stone)
     :charging(victim, spot) => {
       if sheet.stones[victim]?.speed != 0 { return none }
-      Move { sweep: sweep_toward(stone, spot), crayon: none }
+      steer(stone, spot)
     }
     :coasting(ticks) => {
       ticks = max(ticks - 1, 0)
@@ -153,7 +153,13 @@ fn Conspiracy.give_up(edit self, id: StoneId) {
 // A good shot would attract attention.
 fn shun_the_house(stone: Stone) -> Move {
   if distance(stone.at, button) > house_radius + 12.0 { return nothing }
-  Move { sweep: sweep_toward(stone, stone.at + (stone.at - button)), crayon: none }
+  steer(stone, stone.at + (stone.at - button))
+}
+
+// The target may be beyond the boards. Sweeping on toward it would undo each rebound.
+fn steer(stone: Stone, target: Point) -> Move {
+  if not is_on_rink(stone.at) { return nothing }
+  Move { sweep: sweep_toward(stone, target), crayon: none }
 }
 
 fn Conspiracy.choose_errand(edit self, id: StoneId, stone: Stone, sheet: Snapshot) -> Errand {
