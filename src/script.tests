@@ -1,4 +1,4 @@
-import ./fixtures { small }
+import ./fixtures { dots_in, small }
 import ./message { Message }
 import ./stage { Stage, least_width }
 import ./subject { Subject }
@@ -59,4 +59,15 @@ test "until the flood, no caption or frame depends on the subject, except throug
   for tick in 0..afternoon.reveal_tick() by 170 {
     expect afternoon.frame(tick).lines(true) == swapped.frame(tick).lines(true)
   }
+}
+
+// The frame in which the commentator first says these words, if he ever does.
+fn frame_captioned(afternoon: Show, words: Str) -> List<Text>? {
+  line = try Script(afternoon).narration.first_where(line => line.words.contains(words))
+  afternoon.frame(line.tick).lines(false)
+}
+
+test "wax that's only just under the shore isn't announced as a line" {
+  frame = frame_captioned(Show(115, small), "a white line") else panic("he notices")
+  expect not dots_in(frame).is_empty()
 }
