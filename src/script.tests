@@ -71,3 +71,18 @@ test "wax that's only just under the shore isn't announced as a line" {
   frame = frame_captioned(Show(115, small), "a white line") else panic("he notices")
   expect not dots_in(frame).is_empty()
 }
+
+test "the lines that the commentator points out can be seen, on any stage" (
+  seed: u32,
+  has_note: Bool,
+  spare_columns: u8,
+  spare_rows: u8,
+) {
+  for sized in [small, Stage.within(79 + Int(spare_columns), 23 + Int(spare_rows) / 4)] {
+    afternoon = Show(seed, sized, if has_note { Message("Pub at 8?") } else { none })
+    for (words, least_dots) in [("a white line", 10), ("a curve there", 40)] {
+      frame = frame_captioned(afternoon, words) else continue
+      expect dots_in(frame).size >= least_dots
+    }
+  }
+}
