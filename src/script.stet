@@ -97,8 +97,11 @@ fn result_of(index: Size, end: End) -> Text {
 fn side_stories(show: Show) -> List<Line> {
   final_tick = show.game.final_throw_tick
   var stories = List<Line>()
+
+  // These count steps, so that every stage gets the same captions. The first few dozen can all be
+  // so near the shore that their cells are still dry.
   for (marks, words) in [
-    (40, "Odd. There's a white line in that puddle. The water won't stick to it."),
+    (100, "Odd. There's a white line in that puddle. The water won't stick to it."),
     (250, "A line here, a curve there. A spectator thinks that it might be a map."),
   ] {
     for tick in 0..final_tick by 30 {
