@@ -62,3 +62,8 @@ expect Subject.portrait(:owl).verdict("a bowl").starts_with("You guessed wrong")
 expect Subject.portrait(:owl).verdict("the umpire").starts_with("You were close")
 expect Subject.note(Message("hi bob!")).verdict("hi  Bob").starts_with("You guessed it")
 expect Subject.note(Message("?")).verdict("a hat").starts_with("You guessed wrong")
+expect Subject.portrait(:walrus).verdict("a walrus, I think").starts_with("You guessed it")
+expect Subject.portrait(:walrus).verdict("a firefly").starts_with("You guessed wrong")
+expect Subject.portrait(:walrus).verdict("the referee").starts_with("You were close")
+expect Subject.note(Message("Gran <3")).verdict("Gran <3").starts_with("You guessed it")
+expect Subject.note(Message("?")).verdict("!").starts_with("You guessed wrong")
