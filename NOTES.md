@@ -32,6 +32,8 @@
   when a duck lands, can depend on the terminal's size. The stones and the captions don't.
 - A message is drawn in capitals, on up to three lines. Words are split only if nothing else fits.
 - A ticket is scrambled, not encrypted. Anyone with the program can play it.
+- A guess is right if it has the animal's name or the message's words, as whole words. Case and
+  punctuation don't matter, unless the message is all punctuation.
 - At the menu, an empty line quits. Once the input ends, nothing more is asked.
 - A terminal that's too small gets stills, and a note on standard error. Its size is read once.
 - A bad option, message or ticket exits with 2, and input that can't be read exits with 1.

@@ -28,8 +28,13 @@ fn shown(letter: Char) -> Text {
   if letter.is_unsafe_to_print() { "that character" } else { "\"{letter}\"" }
 }
 
+// How the stones would write it.
+pub fn spelling(typed: Str) -> Text {
+  typed.upper_ascii().replace("<3", "♥").replace("’", "'").words().list().join(" ")
+}
+
 pub fn Message.new(typed: Str) -> Message {
-  text = typed.upper_ascii().replace("<3", "♥").replace("’", "'").words().list().join(" ")
+  text = spelling(typed)
   if text.is_empty() { fail Unwritable.blank }
   for letter in text.chars {
     if not can_draw(letter) { fail Unwritable.no_glyph(letter) }

@@ -1,5 +1,5 @@
 // What a match is secretly about.
-import ./message { Message }
+import ./message { Message, spelling }
 import ./picture { Picture }
 import ./portrait { Animal }
 
@@ -34,28 +34,37 @@ pub fn Subject.finishing_touch(self, stone: Str) -> Text {
 }
 
 pub fn Subject.verdict(self, guess: Str) -> Str {
-  said = guess.lower_ascii()
+  said = spelling(guess)
   (answer, near_misses) = match self {
-    :portrait(animal) => (copy animal.name, ["umpire", "ref", "face", "portrait"])
-    :note(note) => (note.text.lower_ascii(), ["message", "note", "letter", "word"])
+    :portrait(animal) => (spelling(animal.name), "UMPIRE REF REFEREE FACE PORTRAIT")
+    :note(note) => (copy note.text, "MESSAGE NOTE LETTER WORD")
   }
 
   if said.is_blank() { return "The stones thank you for not telling." }
   if mentions(said, answer) { return "You guessed it! Agnes wants to know who talked." }
-  if near_misses.any(word => said.contains(word)) {
+  if near_misses.words().any(word => mentions(said, word) or mentions(said, "{word}S")) {
     return "You were close. Dougal nearly fainted."
   }
 
   "You guessed wrong, but so did the ducks."
 }
 
-// Only whole words count, so that "a bowl" isn't an owl.
+// Only whole words count, so that "a bowl" isn't an owl. Punctuation is ignored, unless it's all
+// that the answer has.
 fn mentions(said: Str, answer: Str) -> Bool {
-  words = " {said.trim_chars(punctuation).words().list().join(" ")} "
-  words.contains(" {answer.trim_chars(punctuation)} ")
+  wanted = bare_words(answer)
+  if wanted.is_empty() { return " {said} ".contains(" {answer} ") }
+  " {bare_words(said)} ".contains(" {wanted} ")
 }
 
-const punctuation = ascii_set(" .,!?\"")
+fn bare_words(text: Str) -> Text {
+  var spaced = ""
+  for letter in text.chars {
+    spaced.push_char(if letter is 'A'..='Z' | '0'..='9' { letter } else { ' ' })
+  }
+
+  spaced.words().list().join(" ")
+}
 
 expect Subject.portrait(:owl).verdict("An OWL?").starts_with("You guessed it")
 expect Subject.portrait(:owl).verdict("a bowl").starts_with("You guessed wrong")
