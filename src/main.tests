@@ -135,3 +135,11 @@ test "the menu's message and its replay are the same ones that the options give"
     expect from_menu.contains(build_up)
   })
 }
+
+test "a match that's sent to a file doesn't wait at the keyboard" with scenarios {
+  with_program(() => {
+    process = start_command("", has_piped_output: true, has_terminal: true)
+    expect process.wait_for_exit(1m) == 0
+    expect process.stdout() == run_command("--no-questions").stdout
+  })
+}
