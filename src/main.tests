@@ -143,3 +143,21 @@ test "a match that's sent to a file doesn't wait at the keyboard" with scenarios
     expect process.stdout() == run_command("--no-questions").stdout
   })
 }
+
+test "it only waits at the keyboard with a question on the screen" with scenarios {
+  with_program(() => {
+    process = start_command(
+      each("-m i --speed 20", "-m i --speed 20 --wax"),
+      piped_input: if each(false, true) { "a hat\n".bytes } else { none },
+      has_piped_output: each(false, true),
+      has_terminal: true,
+    )
+    if process.wait_for_exit(1m) is some(code) {
+      expect code == 0
+    } else {
+      expect ["Type a guess", "Type r"].any(words => process.terminal_output().contains(words))
+      process.close_input()
+      expect process.wait_for_exit(1m) == 0
+    }
+  })
+}
