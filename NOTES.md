@@ -35,5 +35,6 @@
 - A guess is right if it has the animal's name or the message's words, as whole words. Case and
   punctuation don't matter, unless the message is all punctuation.
 - At the menu, an empty line quits. Once the input ends, nothing more is asked.
+- Nothing is asked if the input is a keyboard and the output is a pipe or a file.
 - A terminal that's too small gets stills, and a note on standard error. Its size is read once.
 - A bad option, message or ticket exits with 2, and input that can't be read exits with 1.

@@ -68,6 +68,11 @@ fn room() -> (Int, Int) {
   (columns - 1, rows - 1)
 }
 
+// Someone at the keyboard can't answer a question that has gone into a file or a pager.
+fn would_miss_questions() -> Bool {
+  Terminal.is_terminal(:input) and not Terminal.is_terminal(:output)
+}
+
 fn refuse(reason: LogLine) -> u8 { io.report(2, "stones: {reason}") }
 
 fn main() -> u8 {
@@ -86,7 +91,7 @@ fn main() -> u8 {
     note = message
   }
 
-  input = if options.no_questions { none } else { some(io.stdin()) }
+  input = if options.no_questions or would_miss_questions() { none } else { some(io.stdin()) }
   var usher = Usher { projector: set_up(options), input }
   first = Show(seed, usher.projector.stage, note)
   usher.host(first, options.wax) catch e { return io.report(1, "stones: {e}") }
