@@ -34,9 +34,20 @@ type Rink { tape: Tape, crew: Crew, conspiracy: Conspiracy }
     }
   }
 
+// The secret is kept until this tick, so it has to be the last throw's, with all of the wax laid.
+spec fn is_final_throw(tape: Tape, tick: Size) -> Bool {
+  tick < tape.snapshots.size
+    and tape.snapshots[tick].orders.throw is not none
+    and (every later in tick + 1..tape.snapshots.size {
+      tape.snapshots[later].orders.throw is none
+    })
+    and (every mark in tape.wax { mark.tick < tick })
+}
+
 pub fn play(take picture: Picture, edit rng: Rng) -> Game {
   claim has_no_strays(result.tape.wax, old picture)
   claim has_no_gaps(result.tape.wax, old picture)
+  claim is_final_throw(result.tape, result.final_throw_tick)
 
   var crew = Crew()
   tape = Tape(Orders { brooms: crew.brush([none; stone_count]) })
@@ -142,6 +153,8 @@ fn scorer(stones: Stones) -> Team? {
 
 // Nobody sweeps this one. The crew only watches.
 fn Rink.play_final_stone(edit self, id: StoneId, spin: Spin) {
+  claim is_final_throw(@tape, (old @tape).snapshots.size)
+
   brooms = @crew.brush([none; stone_count])
   @tape.record(Orders { brooms, throw: perfect_throw(id, spin) })
   while not @tape.now().is_still() { @tape.record(Orders { brooms }) }

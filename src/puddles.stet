@@ -100,6 +100,13 @@ pub fn Puddles.visible_dots(self, tick: Size) -> List<Dot> {
   claim every dot in result { @wax.has(dot) }
   claim if tick < @thaw.final_throw_tick { @keeps_secret(result) }
 
+  // Those frames all draw from the specks that `is_safe` counts, so they can't add up to more.
+  claim if tick < @thaw.final_throw_tick {
+    every dot in result {
+      any speck in @specks { speck.dot == dot and speck.spot.height < @ceiling }
+    }
+  }
+
   reached = dots_of(@stage, @thaw.visible_wax(tick))
   shown =
     @specks.filter(speck => reached.has(speck.dot) and @thaw.is_wet(speck.spot, tick, @ceiling))

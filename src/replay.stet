@@ -20,6 +20,13 @@ table crayon(owner: Player) -> Color {
 }
 
 pub fn frame(game: Game, stage: Stage, tick: Size) -> Canvas uses nothing {
+  // Each dot is from a step that a stone has already taken.
+  claim before Canvas.dot(_, x, y, _) {
+    any mark in game.tape.wax {
+      mark.tick <= tick and stage.dots_along(mark.from, mark.to).has((x, y))
+    }
+  }
+
   var canvas = Canvas(stage.width, stage.height(), :cream)
   sideline.draw_sideline(edit canvas, stage, game, tick)
   sideline.draw_umpire(edit canvas, sideline_column(stage, 32), stage.ground_row(), :staring)

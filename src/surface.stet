@@ -64,5 +64,7 @@ pub fn draw_water(edit canvas: Canvas, puddles: Puddles, tick: Size) {
 
 // The replay shows wax on dry ice, in a color.
 pub fn draw_mark(edit canvas: Canvas, stage: Stage, mark: Mark, color: Color) {
+  claim before Canvas.dot(_, x, y, _) { stage.dots_along(mark.from, mark.to).has((x, y)) }
+
   for (x, y) in stage.dots_along(mark.from, mark.to) { canvas.dot(x, y, color) }
 }

@@ -36,6 +36,8 @@ pub fn Tape.record(edit self, orders: Orders) {
     goes_as_asked(id, (old self).now().stones[id], @now().stones[id], orders)
   }
 
+  claim @snapshots.size == (old @snapshots).size + 1 and identical(@now().orders, orders)
+  claim (old @snapshots).is_prefix_of(@snapshots)
   claim (old @wax).is_prefix_of(@wax)
   claim every mark in @wax[(old @wax).size..] {
     orders.crayons[mark.stone] == mark.ink and is_step((old self).now(), @now(), mark)
