@@ -3,7 +3,9 @@
 ## Open questions
 - The spec doesn't say that a stone leaves wax everywhere it goes. Here a stone can lift its crayon,
   so that the way from the hack to a line doesn't spoil the picture. Is that what the owner meant?
-- "Unguessable" can't be measured, so rule 3 stands in for it with shares of the wax.
+  The alternative is wax on every step, which would bury the picture in scribble.
+- "Unguessable" can't be measured, so rule 3 stands in for it with shares of the wax. They count a
+  message's letters together, so a twentieth of a long one could be a whole letter. Is that too much?
 - A friend who adds `--wax` to a ticket goes straight to the replay, and reads the message without
   the flood. That's allowed, since they asked for it. Should rule 6 refuse it?
 

@@ -28,6 +28,7 @@ for a heart.
 
 The animation needs a terminal of at least 80 by 24 with Braille characters, and looks better in a
 larger one. A pipe or a file gets the highlights as stills, in color only with `--color always`.
+Then it asks nothing, unless the answers are piped in too.
 
 ## How it works
 
@@ -43,25 +44,28 @@ line leaves the rest for another.
 Distances are in the rink's units. It's 220 long, and a dot of an 80-column terminal is about 1.5.
 
 **Proved**
-- A stone enters at the hack when it's thrown, never jumps, and leaves only when it's at rest. Its
-  course changes only by its curl, by a broom that's within reach, or by a collision.
+- A stone enters at the hack when it's thrown, moves only as far as its speed takes it, and leaves
+  only when it's at rest. Its course changes only by its curl, by a broom that's within reach, or by
+  a collision.
 - A knock takes two stones that touch and are closing, and trades their speeds along the line
   between them. The boards mirror a stone that's heading into them. Mere touching changes nothing.
   These laws are in src/laws.stet.
-- Every bit of wax on the tape is one step that a stone took.
+- Every bit of wax on the tape is one step that a stone took, before the last throw. Every dot that
+  the replay draws is from such a step, and one that has already been taken.
 - In a finished match, both ends of every step of wax are within 1.5 of the picture that the stones
   were given, and every point of that picture is within 1.5 of the wax. That holds for giveaways and
   for other lines separately, so neither can pass for the other (src/likeness.stet).
-- Every dot that a frame of the match draws belongs to the tape's wax. Before the final throw, a
-  frame draws at most a third of the wax's dots, and at most a twentieth of the giveaways' dots, on
-  a stage of any size. The same shares hold in steps. No later frame is drawn until the time for a
-  guess is past.
+- Every dot that a frame of the match draws belongs to the tape's wax. The frames before the final
+  throw, taken together, draw at most a third of the wax's dots, and at most a twentieth of the
+  giveaways' dots, on a stage of any size. Each keeps the same shares in steps. No later frame is
+  drawn until the program has tried to read a guess, if it's asking for one.
 - A match, its frames and its captions use no clock and no outside randomness. The compiler checks
   that one.
 
 **Checked on every run**
 - That the stones finish. One that can't keep to its line hands it to another, and the program would
-  panic after 30 ends. None of 16,800 trial matches took more than 6.
+  panic after 30 ends. None of 8,000 trial matches took more than 5.
+- That the hack is clear for each throw.
 
 **Only tested,** which is where the proofs stop
 - That the stones are given the right picture. A reader in the tests spells each message back from
@@ -77,5 +81,8 @@ Distances are in the rink's units. It's 220 long, and a dot of an 80-column term
 - The captions and the scenery give nothing away before the flood.
 - A message is taken whole or refused, a ticket reads back as it was written and doesn't show its
   words, and a mistyped one is refused.
-- Sweepers don't jump, and a knock keeps momentum and energy.
+- A line that the commentator points out is on the screen. The guess is asked for just before the
+  final stone, and is judged by its words.
+- How fast a stone is thrown, curls and slows, and so that its steps are too short to be jumps.
+  Sweepers don't jump either, a knock keeps momentum and energy, and the boards keep the stones in.
 - The trigonometry and distances, which the proofs take as they are.
