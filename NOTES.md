@@ -1,11 +1,6 @@
 # Notes
 
 ## Open questions
-- The spec doesn't say that a stone leaves wax everywhere it goes. Here a stone can lift its crayon,
-  so that the way from the hack to a line doesn't spoil the picture. Is that what the owner meant?
-  The alternative is wax on every step, which would bury the picture in scribble.
-- "Unguessable" can't be measured, so rule 3 stands in for it with shares of the wax. They count a
-  message's letters together, so a twentieth of a long one could be a whole letter. Is that too much?
 - A friend who adds `--wax` to a ticket goes straight to the replay, and reads the message without
   the flood. That's allowed, since they asked for it. Should rule 6 refuse it?
 
@@ -15,6 +10,7 @@
 3. I can't tell what the picture is until the final stone. Wax on dry ice is invisible, and before
    that stone at most a third of the wax shows, and at most a twentieth of the giveaways (a face, or
    a message's letters). Both shares hold in the dots on my screen, as well as in the stones' steps.
+   They're what "unguessable" means, even where a twentieth of a long message is a whole letter.
 4. By the end I see the whole picture, with no stray lines. Neither a gap nor a stray is over 1.5,
    which is about a dot of an 80-column terminal.
 5. The same seed and message always give the same match.
@@ -25,6 +21,7 @@
 - Seeds go through six portraits in turn, starting with the walrus at 1, which is the default. The
   seed also picks the throws, the thaw, the commentary and one of four revenges.
 - Each stone has its own weight, size of swerve and taste for collisions, as well as its own lines.
+- A stone may lift its crayon between lines, so it doesn't leave wax everywhere it goes.
 - The boards count as a collision, and sweeping turns a stone far more sharply than it does in life.
 - A throw waits until the hack is clear. If a stone stays there, the end has no more throws.
 - An end is worth one point, to the team that's nearest the button if it's in the house. The final
