@@ -3,6 +3,13 @@ import ./fixtures { dots_in }
 
 fn with_program(scene: fn()) { scenarios.run(main, autostart: false, scene) }
 
+fn expect_in_order(output: Str, phrases: [Str]) {
+  var rest = output
+  for phrase in phrases {
+    rest = rest.cut_text(phrase).1 else panic("missing: {phrase}")
+  }
+}
+
 test "a pipe gets the story as plain stills, and the same ones each time" with scenarios {
   with_program(() => {
     run = run_command("")
@@ -82,8 +89,7 @@ test "the menu replays, moves on, takes a message and survives nonsense" with sc
   with_program(() => {
     run = run_command("", input: "a hat\nr\nwhat\nm ~\nm\nn\n\nm hi mum\n")
     expect run.exit_code == 0
-    var rest = run.stdout[..]
-    for expected in [
+    expect_in_order(run.stdout, [
       "You guessed wrong",
       "The replay, with the wax showing.",
       "can't find that in the rule book",
@@ -92,9 +98,7 @@ test "the menu replays, moves on, takes a message and survives nonsense" with sc
       "octopus",
       "That was match 2. The stones thank you",
       "It is a message for you: HI MUM",
-    ] {
-      rest = rest.cut_text(expected).1 else panic("missing: {expected}")
-    }
+    ])
   })
 }
 
@@ -159,5 +163,36 @@ test "it only waits at the keyboard with a question on the screen" with scenario
       process.close_input()
       expect process.wait_for_exit(1m) == 0
     }
+  })
+}
+
+// This one has already been sent. It says PUB AT 8?
+const sent_ticket = "4njm4jbl2janj7lqmcuou6uyrq3a"
+
+test "a ticket with --wax is refused" with scenarios {
+  with_program(() => {
+    run = run_command(
+      each(
+        "--ticket {sent_ticket} --wax",
+        "--wax --ticket {sent_ticket}",
+        "-t {sent_ticket} -w",
+        "-w -t {sent_ticket} --no-questions",
+      )
+    )
+    expect run.exit_code == 2 and run.stdout == ""
+    expect run.stderr.contains("replay is offered after the match")
+    expect not run.stderr.upper_ascii().contains("PUB AT")
+  })
+}
+
+test "a ticket's replay follows its match, and my own message's needn't" with scenarios {
+  with_program(() => {
+    run = run_command("--ticket {sent_ticket}", input: "\nr\nq\n")
+    expect run.exit_code == 0
+    expect_in_order(run.stdout, ["It is a message for you: PUB AT 8?", "The replay, with the wax"])
+
+    own = run_command("--message 'Pub at 8?' --wax")
+    expect own.exit_code == 0 and own.stdout.contains("The replay, with the wax")
+    expect not own.stdout.contains("Good afternoon")
   })
 }
