@@ -6,6 +6,7 @@ import ./message { Message }
 import ./projector { Pace, Projector }
 import ./show { Show }
 import ./stage { Stage, least_height, least_width }
+import ./surface
 import ./ticket { Ticket }
 import ./usher { Usher }
 
@@ -76,6 +77,9 @@ fn would_miss_questions() -> Bool {
 fn refuse(reason: LogLine) -> u8 { io.report(2, "stones: {reason}") }
 
 fn main() -> u8 {
+  // Whatever the options, someone with a ticket sees a whole match before any wax on dry ice.
+  claim before surface.draw_mark { Ticket.read never called or Usher.play_match returned _ }
+
   options = cli.read<Options>(program) catch e { return cli.report(e) }
   var seed = options.seed else 1, note: Message? = none
   if options.ticket is some(code) {

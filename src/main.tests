@@ -196,3 +196,17 @@ test "a ticket's replay follows its match, and my own message's needn't" with sc
     expect not own.stdout.contains("Good afternoon")
   })
 }
+
+test "no mix of options gives a ticket away before the flood" with scenarios {
+  with_program(() => {
+    options = [
+      each("", "--wax"),
+      each("", "--no-questions"),
+      each("", "--speed 20 --color always", "--seed 1", "--message hi", "--make-ticket"),
+    ]
+    run = run_command("-t {sent_ticket} {options.join(" ")}", input: "r\nr\n")
+    (build_up, finale) = run.stdout.cut_text("The final stone.")
+    expect ["PUB AT", "The replay"].all(words => not (build_up + run.stderr).contains(words))
+    expect if finale is none { run.exit_code == 2 and run.stdout == "" } else { run.exit_code == 0 }
+  })
+}

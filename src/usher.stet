@@ -31,6 +31,8 @@ fn parse_choice(line: Str) -> Choice? {
 }
 
 pub fn Usher.host(edit self, take first: Show, starts_with_replay: Bool) {
+  claim before surface.draw_mark { starts_with_replay or Usher.play_match returned _ }
+
   var show = first, is_replay = starts_with_replay
   loop {
     remark = if is_replay { @play_replay(show) } else { @play_match(show) }
