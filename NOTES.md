@@ -1,8 +1,7 @@
 # Notes
 
 ## Open questions
-- A friend who adds `--wax` to a ticket goes straight to the replay, and reads the message without
-  the flood. That's allowed, since they asked for it. Should rule 6 refuse it?
+None.
 
 ## Rules that must always hold
 1. Every line that I see was really traveled by a stone, and the replay shows that same wax.
@@ -14,8 +13,9 @@
 4. By the end I see the whole picture, with no stray lines. Neither a gap nor a stray is over 1.5,
    which is about a dot of an 80-column terminal.
 5. The same seed and message always give the same match.
-6. My friend gets the message that I wrote, and can't read it before the flood. A message that can't
-   be drawn is refused, never cut short.
+6. My friend gets the message that I wrote, and can't read it before the flood, whatever options
+   come with the ticket. So a ticket with `--wax` is refused. A message that can't be drawn is
+   refused, never cut short.
 
 ## Other rules
 - Seeds go through six portraits in turn, starting with the walrus at 1, which is the default. The

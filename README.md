@@ -23,6 +23,8 @@ To smuggle a message to a friend, send them a ticket, which doesn't show what it
     ticket=$(tmp/main --message "Pub at 8?" --make-ticket)
     tmp/main --ticket "$ticket"
 
+A ticket with `--wax` is refused. Your friend is offered the replay after the match.
+
 A message has up to 36 characters: A to Z, digits, spaces, `. , ! ? ' " - + = : / ( ) &`, and `<3`
 for a heart.
 
@@ -59,6 +61,7 @@ Distances are in the rink's units. It's 220 long, and a dot of an 80-column term
   throw, taken together, draw at most a third of the wax's dots, and at most a twentieth of the
   giveaways' dots, on a stage of any size. Each keeps the same shares in steps. No later frame is
   drawn until the program has tried to read a guess, if it's asking for one.
+- With a ticket, the replay draws no wax until a match has been played, whatever the options.
 - A match, its frames and its captions use no clock and no outside randomness. The compiler checks
   that one.
 

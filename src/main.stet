@@ -28,8 +28,9 @@ data Options {
   speed: Pace = 1,             // play N times as fast
   color: ColorChoice = :auto,  // whether to use color
 }
-  where ticket is none or (seed is none and message is none),
-    "a ticket has its own seed and message",
+  where ticket is none or not wax,
+    "a ticket's replay is offered after the match, so leave out --wax",
+    ticket is none or (seed is none and message is none), "a ticket has its own seed and message",
     not make_ticket or message is not none, "--make-ticket needs a --message"
 
 Options is cli.Cli {
