@@ -51,3 +51,35 @@ test "words aren't run together to make a close guess" {
   expect Subject.choose(4, none).verdict("the umpire").starts_with("You were close")
   expect Subject.choose(4, none).verdict("the um pire").starts_with("You guessed wrong")
 }
+
+// Every list of up to four of these words. They're alike, so that a guess can have false starts.
+fn small_guesses() -> List<List<Text>> {
+  var guesses: List<List<Text>> = [[]]
+  for size in 0..4 {
+    for shorter in guesses.filter(words => words.size == size) {
+      for word in ["a", "8", "aa", "a8", "8a"] { guesses.push(shorter + [word]) }
+    }
+  }
+
+  guesses
+}
+
+// The rule, the slow way: it tries every row of words.
+fn is_right(words: [Text], letters: Str) -> Bool {
+  for first in 0..words.size {
+    for last in first..words.size {
+      if words[first..=last].join("") == letters { return true }
+    }
+  }
+
+  false
+}
+
+test "a guess is right just when a row of its words runs together into the answer" {
+  letters = each("a", "a8", "aa8", "a8a8")
+  about = Subject.note(Message(letters.char_list().map(c => "{c}").join(each("", " ", "'"))))
+  gap = each(" ", "’", " - ")
+  for words in small_guesses() {
+    expect about.verdict(words.join(gap)).starts_with("You guessed it") == is_right(words, letters)
+  }
+}
