@@ -31,8 +31,9 @@ None.
   when a duck lands, can depend on the terminal's size. The stones and the captions don't.
 - A message is drawn in capitals, on up to three lines. Words are split only if nothing else fits.
 - A ticket is scrambled, not encrypted. Anyone with the program can play it.
-- A guess is right if it has the animal's name or the message's words, as whole words. Case and
-  punctuation don't matter, unless the message is all punctuation.
+- A message with no words has to be guessed with its own punctuation, set apart by spaces.
+- A guess that isn't right is close if it has a whole word such as "umpire" for a portrait, or "note"
+  for a message, or its plural. Words aren't run together for that. A blank guess isn't judged.
 - At the menu, an empty line quits. Once the input ends, nothing more is asked.
 - Nothing is asked if the input is a keyboard and the output is a pipe or a file.
 - A terminal that's too small gets stills, and a note on standard error. Its size is read once.

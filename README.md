@@ -18,6 +18,11 @@ Build it with `stet build`, which writes tmp/main.
 It stops once for your guess, before the final stone. Afterward, type `r` for the replay, `n` for
 the next match, `m` and a message to have that drawn, or `q`.
 
+A guess is right if one or more of its whole words in a row, run together, are the same as the
+animal's name or the message's words run together, whatever the case. A word is a run of A to Z and
+digits. So "a puffer fish" is right for a pufferfish, and "its ok" for "it's ok". Plurals, synonyms
+and misspellings are wrong: "owls" won't do for an owl.
+
 To smuggle a message to a friend, send them a ticket, which doesn't show what it says:
 
     ticket=$(tmp/main --message "Pub at 8?" --make-ticket)
@@ -85,7 +90,8 @@ Distances are in the rink's units. It's 220 long, and a dot of an 80-column term
 - A message is taken whole or refused, a ticket reads back as it was written and doesn't show its
   words, and a mistyped one is refused.
 - A line that the commentator points out is on the screen. The guess is asked for just before the
-  final stone, and is judged by its words.
+  final stone.
+- Which guesses are right, against a slow model of the rule above.
 - How fast a stone is thrown, curls and slows, and so that its steps are too short to be jumps.
   Sweepers don't jump either, a knock keeps momentum and energy, and the boards keep the stones in.
 - The trigonometry and distances, which the proofs take as they are.

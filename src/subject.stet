@@ -41,21 +41,35 @@ pub fn Subject.verdict(self, guess: Str) -> Str {
   }
 
   if said.is_blank() { return "The stones thank you for not telling." }
-  if mentions(said, answer) { return "You guessed it! Agnes wants to know who talked." }
-  if near_misses.words().any(word => mentions(said, word) or mentions(said, "{word}S")) {
+  if gives_answer(said, answer) { return "You guessed it! Agnes wants to know who talked." }
+  bare = bare_words(said)
+  if near_misses.words().any(word => mentions(bare, word) or mentions(bare, "{word}S")) {
     return "You were close. Dougal nearly fainted."
   }
 
   "You guessed wrong, but so did the ducks."
 }
 
-// Only whole words count, so that "a bowl" isn't an owl. Punctuation is ignored, unless it's all
-// that the answer has.
-fn mentions(said: Str, answer: Str) -> Bool {
-  wanted = bare_words(answer)
-  if wanted.is_empty() { return " {said} ".contains(" {answer} ") }
-  " {bare_words(said)} ".contains(" {wanted} ")
+// Words are run together, so "puffer fish" is a pufferfish, but only whole ones, so "a bowl" isn't
+// an owl. Punctuation is ignored, unless it's all that the answer has.
+fn gives_answer(said: Str, answer: Str) -> Bool {
+  letters = bare_words(answer).replace(" ", "")
+  if letters.is_empty() { return mentions(said, answer) }
+
+  bare = bare_words(said)
+  words = bare.words().list()
+  for first in 0..words.size {
+    var rest = letters[..]
+    for word in words[first..] {
+      rest = rest.strip_prefix(word) else break
+      if rest.is_empty() { return true }
+    }
+  }
+
+  false
 }
+
+fn mentions(text: Str, phrase: Str) -> Bool { " {text} ".contains(" {phrase} ") }
 
 fn bare_words(text: Str) -> Text {
   var spaced = ""

@@ -19,6 +19,10 @@ ticket=$("$PROGRAM" --seed 4294967295 --message $longest --make-ticket)
 head -c 5000000 /dev/zero | tr '\0' '\377' | "$PROGRAM" > noise.txt
 grep -q 'You guessed wrong' noise.txt
 
+# Each of these million words starts to spell the message, and only the last 36 finish it.
+{ yes W | head -n 1000000 | tr '\n' ' '; echo X; } | "$PROGRAM" --message "${longest#W}X" > long.txt
+grep -q 'You guessed it' long.txt
+
 status=0
 "$PROGRAM" --message "${longest}W" 2> refused.txt || status=$?
 test $status = 2
