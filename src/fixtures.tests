@@ -69,3 +69,8 @@ pub fn dots_in(lines: [Text]) -> Set<Dot> {
 
   dots
 }
+
+// Whether there's a whole duck in a frame without color, swimming or flying.
+pub fn has_duck(frame: Str) -> Bool {
+  [`\_o<`, ">o_/", `\v/`, "-v-"].any(duck => frame.contains(duck))
+}

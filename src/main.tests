@@ -1,5 +1,5 @@
 import server/scenarios { CommandResult, run_command, start_command }
-import ./fixtures { dots_in }
+import ./fixtures { dots_in, has_duck }
 
 fn with_program(scene: fn()) { scenarios.run(main, autostart: false, scene) }
 
@@ -208,5 +208,18 @@ test "no mix of options gives a ticket away before the flood" with scenarios {
     (build_up, finale) = run.stdout.cut_text("The final stone.")
     expect ["PUB AT", "The replay"].all(words => not (build_up + run.stderr).contains(words))
     expect if finale is none { run.exit_code == 2 and run.stdout == "" } else { run.exit_code == 0 }
+  })
+}
+
+test "ducks that are announced can be seen, in a pipe and on a terminal" with scenarios {
+  with_program(() => {
+    (has_terminal, between_frames) = each((false, "\n\n"), (true, "\u{1b}[H"))
+    process =
+      start_command("-s {each(65, 24, 209)} --no-questions --color off", has_terminal: has_terminal)
+    expect process.wait_for_exit(10m) == 0
+    frames = process.stdout()
+      .split_text(between_frames)
+      .filter(frame => frame.contains("Ducks are moving in"))
+    expect not frames.is_empty() and frames.all(frame => has_duck(frame))
   })
 }
