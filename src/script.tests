@@ -1,4 +1,4 @@
-import ./fixtures { dots_in, small }
+import ./fixtures { dots_in, has_duck, small }
 import ./message { Message }
 import ./stage { Stage, least_width }
 import ./subject { Subject }
@@ -85,4 +85,28 @@ test "the lines that the commentator points out can be seen, on any stage" (
       expect dots_in(frame).size >= least_dots
     }
   }
+}
+
+// Looks at the caption's first frame, and then at some more for as long as it stays up.
+fn expect_ducks_if_announced(afternoon: Show) {
+  script = Script(afternoon)
+  index = script.narration.find_where(line => line.words.contains("Ducks are moving")) else return
+  for tick in script.narration[index].tick..script.narration[index + 1].tick by 25 {
+    expect has_duck(afternoon.frame(tick).lines(false).join("\n"))
+  }
+}
+
+test "there's a duck in the frame whenever ducks are announced, on any stage" (
+  seed: u32,
+  has_note: Bool,
+  spare_columns: u8,
+  spare_rows: u8,
+) {
+  for sized in [small, Stage.within(79 + Int(spare_columns), 23 + Int(spare_rows) / 4)] {
+    expect_ducks_if_announced(Show(seed, sized, if has_note { Message("Pub at 8?") } else { none }))
+  }
+}
+
+test "a stone that stops in the duck's corner doesn't hide it for the whole caption" {
+  expect_ducks_if_announced(Show(each(685, 815), small, Message("Pub at 8?")))
 }
