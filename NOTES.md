@@ -29,6 +29,8 @@ None.
 - The ice melts last over the giveaways, so the island's outline hints at where they are.
 - The water may stop rising a while before the final stone, to keep rule 3. When it stops, and so
   when a duck lands, can depend on the terminal's size. The stones and the captions don't.
+- Whenever the ducks are announced, one is in the frame. At least nine portrait matches in ten
+  announce them. A duck hovers until there's water to land on, and is drawn in front of a stone.
 - A message is drawn in capitals, on up to three lines. Words are split only if nothing else fits.
 - A ticket is scrambled, not encrypted. Anyone with the program can play it.
 - A message with no words has to be guessed with its own punctuation, set apart by spaces.

@@ -89,8 +89,9 @@ Distances are in the rink's units. It's 220 long, and a dot of an 80-column term
 - The captions and the scenery give nothing away before the flood.
 - A message is taken whole or refused, a ticket reads back as it was written and doesn't show its
   words, and a mistyped one is refused.
-- A line that the commentator points out is on the screen. The guess is asked for just before the
-  final stone.
+- A line that the commentator points out is on the screen, and so is a duck when he announces them.
+  He does that in at least nine portrait matches in ten.
+- The guess is asked for just before the final stone.
 - Which guesses are right, against a slow model of the rule above.
 - How fast a stone is thrown, curls and slows, and so that its steps are too short to be jumps.
   Sweepers don't jump either, a knock keeps momentum and energy, and the boards keep the stones in.

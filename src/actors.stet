@@ -6,7 +6,7 @@ import ./geometry { Point, direction, is_on_rink, point }
 import ./puddles { Puddles }
 import ./sheet { Broom, StoneId, stone_count }
 import ./stage { Stage, scribble }
-import ./thaw { Level, Thaw, highest_level, wake_speed }
+import ./thaw { Thaw, wake_speed }
 
 // A knock leaves a stone dazed for this many ticks.
 const dazed_ticks = 24
@@ -133,24 +133,27 @@ fn chasing_pose(game: Game, tick: Size, broom: Broom, beat: Int) -> [Str; 3] {
 
 // The ducks keep to the corners, where they won't hide the picture.
 const berths = [point(206.0, 6.0), point(12.0, 5.0), point(210.0, 89.0), point(32.0, 3.0)]
-const flight_ticks = 110
+pub const flight_ticks = 60
 
-// When a duck sets out. It waits until there's water to land on.
-pub fn duck_tick(game: Game, thaw: Thaw, duck: Int, ceiling: Level = highest_level) -> Size {
+// When a duck sets out, which is the same on every stage. It waits for the thaw to reach its berth.
+pub fn duck_tick(game: Game, thaw: Thaw, duck: Int) -> Size {
   berth = thaw.spot(berths[duck])
   var tick = game.final_throw_tick / 2 + 130 * duck
-  while not thaw.is_wet(berth, tick, ceiling) { tick += 1 }
+  while not thaw.is_wet(berth, tick) { tick += 1 }
   tick
 }
 
 pub fn draw_ducks(edit canvas: Canvas, stage: Stage, game: Game, puddles: Puddles, tick: Size) {
   for duck, berth in berths {
-    flown = tick - duck_tick(game, puddles.thaw, duck, puddles.ceiling)
+    flown = tick - duck_tick(game, puddles.thaw, duck)
     if flown < 0 { continue }
 
     (column, row) = stage.cell_of(berth)
-    if flown < flight_ticks {
-      left = flight_ticks - flown
+
+    // If this stage holds the water back, the duck hovers over its berth until it can land.
+    has_water = puddles.thaw.is_wet(puddles.thaw.spot(berth), tick, puddles.ceiling)
+    if flown < flight_ticks or not has_water {
+      left = max(flight_ticks - flown, 0)
       wings = if flown / 10 % 2 == 0 { "\\v/" } else { "-v-" }
       canvas.write(column + left / 3, row - row * left / flight_ticks, wings, :brown)
     } else {

@@ -1,5 +1,7 @@
 import random
 import ./fixtures { portrait_game, small }
+import ./message { Message }
+import ./show { Show }
 
 fn drawn(draw: fn(edit Canvas)) -> Text {
   var canvas = Canvas(small.width, small.height(), :ice)
@@ -36,4 +38,17 @@ test "the ducks start to move in before the final stone" {
   puddles = Puddles(thaw, game.tape.wax, small)
   expect drawn((edit canvas) => draw_ducks(edit canvas, small, game, puddles, 500)).is_blank()
   expect duck_tick(game, thaw, 0) + flight_ticks < game.final_throw_tick
+}
+
+test "a duck comes on time where the stage holds the water back, and hovers until it can land" {
+  afternoon = Show(2, small, Message("Pub at 8?"))
+  (game, puddles) = (afternoon.game, afternoon.puddles)
+  (tick, figures) = each(
+    (duck_tick(game, puddles.thaw, 0) + flight_ticks, [`\v/`, "-v-"]),
+    (afternoon.reveal_tick(), [`\_o<`, ">o_/"]),
+  )
+  ducks = drawn((edit canvas) => draw_ducks(edit canvas, small, game, puddles, tick))
+  (column, row) = small.cell_of(berths[0])
+  corner = ducks.lines()[row][column - 3..]
+  expect figures.any(figure => corner.contains(figure))
 }

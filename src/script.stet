@@ -1,6 +1,6 @@
 // The two lines under the rink: the commentator's, and the stones'.
 import random
-import ./actors { duck_tick }
+import ./actors { duck_tick, flight_ticks }
 import ./cast { Player, player }
 import ./chatter { Remark, last_words, reading_ticks, remarks }
 import ./game { End }
@@ -112,8 +112,9 @@ fn side_stories(show: Show) -> List<Line> {
     }
   }
 
+  // The first duck flies in from beyond the frame, so this waits until it has reached its berth.
   stories.push(Line {
-    tick: duck_tick(show.game, show.puddles.thaw, 0) + 60,
+    tick: duck_tick(show.game, show.puddles.thaw, 0) + flight_ticks,
     words: "Ducks are moving in. The umpire asks to see their tickets.",
   })
 

@@ -71,8 +71,9 @@ pub fn Show.frame(self, tick: Size) -> Canvas uses nothing {
     actors.draw_wake(edit canvas, stage, @game, tick)
   }
 
-  actors.draw_ducks(edit canvas, stage, @game, @puddles, tick)
+  // The ducks go in front, or a stone that stopped in a corner could hide one for a whole end.
   actors.draw_stones(edit canvas, stage, @game, tick)
+  actors.draw_ducks(edit canvas, stage, @game, @puddles, tick)
   if tick >= @revenge_tick() {
     @revenge.draw(edit canvas, stage, tick - @revenge_tick(), @game.final_stone)
   }
