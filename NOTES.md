@@ -16,6 +16,8 @@ None.
 6. My friend gets the message that I wrote, and can't read it before the flood, whatever options
    come with the ticket. So a ticket with `--wax` is refused. A message that can't be drawn is
    refused, never cut short.
+7. I'm asked for my guess when only the final stone is left, and no sooner.
+8. Every seed's stones travel as they do today, and tickets that I've already sent still play.
 
 ## Other rules
 - Seeds go through six portraits in turn, starting with the walrus at 1, which is the default. The

@@ -66,6 +66,8 @@ Distances are in the rink's units. It's 220 long, and a dot of an 80-column term
   throw, taken together, draw at most a third of the wax's dots, and at most a twentieth of the
   giveaways' dots, on a stage of any size. Each keeps the same shares in steps. No later frame is
   drawn until the program has tried to read a guess, if it's asking for one.
+- A guess isn't read until the projector has been given the whole match up to the final throw, and
+  no earlier frame of that showing is drawn after it.
 - With a ticket, the replay draws no wax until a match has been played, whatever the options.
 - A match, its frames and its captions use no clock and no outside randomness. The compiler checks
   that one.
@@ -91,7 +93,8 @@ Distances are in the rink's units. It's 220 long, and a dot of an 80-column term
   words, and a mistyped one is refused.
 - A line that the commentator points out is on the screen, and so is a duck when he announces them.
   He does that in at least nine portrait matches in ten.
-- The guess is asked for just before the final stone.
+- The question is printed once, after the last end's result, and the next frame is the final
+  stone's, in a pipe and on a terminal.
 - Which guesses are right, against a slow model of the rule above.
 - How fast a stone is thrown, curls and slows, and so that its steps are too short to be jumps.
   Sweepers don't jump either, a knock keeps momentum and energy, and the boards keep the stones in.

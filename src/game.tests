@@ -60,6 +60,12 @@ test "the final stone curls onto the button, alone and unswept" {
   }
 }
 
+test "every end is over and cleared away before the final stone" (animal: Animal, seed: u32) {
+  (_, played) = portrait_game(animal, seed)
+  expect played.ends.all(end => end.last_tick < played.final_throw_tick)
+  expect played.sheet_at(played.final_throw_tick - 1).stones.all(stone => stone is none)
+}
+
 test "the stone that's nearest the button scores, if it's in the house" {
   var stones: Stones = [none; stone_count]
   expect scorer(stones) is none

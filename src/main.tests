@@ -1,5 +1,5 @@
 import server/scenarios { CommandResult, run_command, start_command }
-import ./fixtures { dots_in, has_duck }
+import ./fixtures { dots_in, has_duck, piped, small }
 
 fn with_program(scene: fn()) { scenarios.run(main, autostart: false, scene) }
 
@@ -221,5 +221,44 @@ test "ducks that are announced can be seen, in a pipe and on a terminal" with sc
       .split_text(between_frames)
       .filter(frame => frame.contains("Ducks are moving in"))
     expect not frames.is_empty() and frames.all(frame => has_duck(frame))
+  })
+}
+
+test "match 1 asks for the guess between its last end and the final stone" with scenarios {
+  with_program(() => {
+    run = run_command("--seed 1", input: "\nq\n")
+    expect_in_order(run.stdout, ["End 1:", "End 2:", "One stone to go", "The final stone."])
+    finale = run.stdout.cut_text("One stone to go").1 else panic("it asks")
+    expect finale.split_text("\n\n").list()[1].contains("The final stone.")
+  })
+}
+
+test "any match asks once, when only the final stone is left" (seed: u32, has_note: Bool)
+    with scenarios {
+  with_program(() => {
+    for (has_terminal, sized, between_frames) in [
+      (false, piped, "\n\n"),
+      (true, small, "\u{1b}[H"),
+    ] {
+      afternoon = Show(seed, sized, if has_note { Message("hi") } else { none })
+      process = start_command(
+        "-s {seed} --speed 20 --color off" + if has_note { " -m hi" } else { "" },
+        piped_input: "\nq\n".bytes,
+        has_terminal: has_terminal,
+      )
+      expect process.wait_for_exit(1m) == 0
+      expect process.stdout().count("One stone to go") == 1
+
+      frames = process.stdout().split_text(between_frames).list()
+      asked = frames.find_where(frame => frame.contains("One stone to go")) else panic("it asks")
+      expect frames[asked - 1].contains("End {afternoon.game.ends.size}:")
+      expect frames[asked + 1].contains("The final stone.")
+
+      // The question's own picture is the last one before the tape's last throw.
+      last_throw = afternoon.game.tape.snapshots.find_last_where(
+        sheet => sheet.orders.throw is not none
+      ) else panic("a match has throws")
+      expect afternoon.frame(last_throw - 1).lines(false).all(line => frames[asked].contains(line))
+    }
   })
 }

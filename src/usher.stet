@@ -77,6 +77,17 @@ fn Usher.play_match(edit self, show: Show) -> Text {
   claim before Show.frame(_, tick) { tick < show.game.final_throw_tick or Usher.read_line called }
   claim never uses surface.draw_mark
 
+  // It comes no sooner than it has to: all that leads up to that stone is played first.
+  claim before Show.frame(_, tick) {
+    tick >= show.game.final_throw_tick or Usher.read_line never called
+  }
+
+  claim before Usher.read_line {
+    any Projector.run(_, reel) returned _ {
+      reel.from == 0 and reel.to + 1 == show.game.final_throw_tick
+    }
+  }
+
   script = Script(show)
   pause = show.game.final_throw_tick - 1
   build_up = Reel { from: 0, to: pause, ticks_per_frame: 4, highlights: script.highlights() }
