@@ -91,6 +91,8 @@ Distances are in the rink's units. It's 220 long, and a dot of an 80-column term
 - The captions and the scenery give nothing away before the flood.
 - A message is taken whole or refused, a ticket reads back as it was written and doesn't show its
   words, and a mistyped one is refused.
+- An old ticket still plays, and four matches have the same throws and paths as before, going by
+  their totals.
 - A line that the commentator points out is on the screen, and so is a duck when he announces them.
   He does that in at least nine portrait matches in ten.
 - The question is printed once, after the last end's result, and the next frame is the final

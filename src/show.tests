@@ -148,3 +148,16 @@ test "the boards keep every stone in" (seed: u32, has_note: Bool) {
   afternoon = Show(seed, small, if has_note { Message("?") } else { none })
   expect depth_in_boards(afternoon) < 2.0
 }
+
+// A ticket that has been sent should go on playing the match that its writer saw.
+test "a seed's stones travel as they did when these totals were recorded" {
+  (afternoon, recorded) = each(
+    (Show(1, small), (3429, 1845, 352_919_042)),
+    (Show(4, small), (3268, 1995, 249_822_597)),
+    (Show(65, small), (2719, 1632, 240_197_405)),
+    (Show(1, small, Message("Pub at 8?")), (2553, 1623, 210_581_108)),
+  )
+  played = afternoon.game
+  headings = played.tape.snapshots.sum(sheet => sheet.stones.sum(stone => stone?.heading else 0))
+  expect (played.final_throw_tick, played.tape.wax.size, headings) == recorded
+}
