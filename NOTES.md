@@ -7,17 +7,21 @@ None.
 1. Every line that I see was really traveled by a stone, and the replay shows that same wax.
 2. A stone changes course only by its curl, a broom that can reach it, or a collision. It never jumps.
 3. I can't tell what the picture is until the final stone. Wax on dry ice is invisible, and before
-   that stone at most a third of the wax shows, and at most a twentieth of the giveaways (a face, or
-   a message's letters). Both shares hold in the dots on my screen, as well as in the stones' steps.
-   They're what "unguessable" means, even where a twentieth of a long message is a whole letter.
+   that stone at most a third of the wax shows, and at most a twentieth of the giveaways (a face, a
+   message's letters, or a drawing's shapes that aren't clues). Both shares hold in the dots on my
+   screen, as well as in the stones' steps. They're what "unguessable" means, even where a twentieth
+   of a long message is a whole letter. A drawing's names aren't printed before the flood.
 4. By the end I see the whole picture, with no stray lines. Neither a gap nor a stray is over 1.5,
    which is about a dot of an 80-column terminal.
-5. The same seed and message always give the same match.
-6. My friend gets the message that I wrote, and can't read it before the flood, whatever options
-   come with the ticket. So a ticket with `--wax` is refused. A message that can't be drawn is
-   refused, never cut short.
+5. The same seed and message, or seed and shapes, always give the same match. A drawing's names
+   never affect the stones' paths.
+6. My friend gets the message or drawing that I wrote, and can't read it before the flood, whatever
+   options come with the ticket. So a ticket with `--wax` is refused. A message or drawing that
+   can't be drawn is refused before any frame or ticket, never cut short.
 7. I'm asked for my guess when only the final stone is left, and no sooner.
 8. Every seed's stones travel as they do today, and tickets that I've already sent still play.
+9. No file or ticket crashes or hangs the program. A drawing that needs more than ten ends at its
+   seed is refused within ten seconds, and one as detailed as a portrait is accepted.
 
 ## Other rules
 - Seeds go through six portraits in turn, starting with the walrus at 1, which is the default. The
@@ -34,11 +38,20 @@ None.
 - Whenever the ducks are announced, one is in the frame. At least nine portrait matches in ten
   announce them. A duck hovers until there's water to land on, and is drawn in front of a stone.
 - A message is drawn in capitals, on up to three lines. Words are split only if nothing else fits.
-- A ticket is scrambled, not encrypted. Anyone with the program can play it.
+- A drawing has no border, and gets the usual lean and wobble. Lines that are drawn twice cost the
+  stones twice. A point that's repeated at once counts toward the 400, and changes nothing else.
+- A number in a drawing is digits alone, and may start with zeros. A comment takes a whole line, and
+  needn't be UTF-8. A byte-order mark is ignored.
+- The faulty line of a drawing with too many names or points is the one that goes over the limit.
+  One with no name or no giveaway has no faulty line.
+- A ticket is scrambled, not encrypted. Anyone with the program can play it. It doesn't hold a
+  drawing's comments.
 - A message with no words has to be guessed with its own punctuation, set apart by spaces.
-- A guess that isn't right is close if it has a whole word such as "umpire" for a portrait, or "note"
-  for a message, or its plural. Words aren't run together for that. A blank guess isn't judged.
+- A guess that isn't right is close if it has a whole word such as "umpire" for a portrait, "note"
+  for a message or "doodle" for a drawing, or its plural. Words aren't run together for that. A blank
+  guess isn't judged.
 - At the menu, an empty line quits. Once the input ends, nothing more is asked.
 - Nothing is asked if the input is a keyboard and the output is a pipe or a file.
 - A terminal that's too small gets stills, and a note on standard error. Its size is read once.
-- A bad option, message or ticket exits with 2, and input that can't be read exits with 1.
+- A bad option, message, drawing or ticket exits with 2. Input or a file that can't be read exits
+  with 1.
