@@ -74,3 +74,15 @@ pub fn dots_in(lines: [Text]) -> Set<Dot> {
 pub fn has_duck(frame: Str) -> Bool {
   [`\_o<`, ">o_/", `\v/`, "-v-"].any(duck => frame.contains(duck))
 }
+
+pub const boat = """
+  # For Gran
+  name sailing boat
+  name boat
+  name yacht
+  line 20,70 120,70 105,88 35,88 20,70
+  line 70,70 70,5 112,62 70,62
+  line 64,14 30,62 64,62 64,14
+  clue curve 0,96 20,92 45,98 70,93 95,98 120,92 140,96
+  clue circle 135,14 10
+  """
