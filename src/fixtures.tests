@@ -1,7 +1,9 @@
 // Helpers for the tests of whole matches.
 import random
+import ./drawing { Drawing }
 import ./game { Game }
 import ./geometry { Point, distance }
+import ./message { Message }
 import ./picture { Picture, hand_drawn }
 import ./portrait { Animal }
 import ./revenge { Revenge }
@@ -16,7 +18,7 @@ pub const piped = Stage.within(102, 33)
 pub fn portrait_game(animal: Animal, seed: Int) -> (Picture, Game) {
   var rng = random.new(seed)
   picture = hand_drawn(animal.portrait(), edit rng)
-  (picture, game.play(picture, edit rng))
+  (picture, game.play(picture, 30, edit rng) else panic("they finish"))
 }
 
 // Whether each of the points is within `gap` of one of the others. The gap can be up to 4.
@@ -73,6 +75,21 @@ pub fn dots_in(lines: [Text]) -> Set<Dot> {
 // Whether there's a whole duck in a frame without color, swimming or flying.
 pub fn has_duck(frame: Str) -> Bool {
   [`\_o<`, ">o_/", `\v/`, "-v-"].any(duck => frame.contains(duck))
+}
+
+pub fn drawing_show(text: Str, seed: u32, stage: Stage = small) -> Show {
+  Show.of(:drawing(Drawing(text)), seed, stage) else panic("it isn't too much to draw")
+}
+
+pub type Kind = portrait | note | drawing
+
+// The words are the note, or the boat's first name.
+pub fn show_of(kind: Kind, words: Str, seed: u32, stage: Stage) -> Show {
+  match kind {
+    :portrait => Show(seed, stage)
+    :note => Show(seed, stage, Message(words))
+    :drawing => drawing_show(boat.replace("sailing boat", words), seed, stage)
+  }
 }
 
 pub const boat = """

@@ -18,9 +18,6 @@ const opening_pause = 330
 const pause_between_ends = 200
 const throw_gap = 75
 
-// Even the longest message takes fewer than half this many.
-const most_ends = 30
-
 // `first_tick` has the first throw, and every stone is at rest by `last_tick`.
 pub data End { first_tick: Size, last_tick: Size, scorer: Team? }
 
@@ -44,10 +41,12 @@ spec fn is_final_throw(tape: Tape, tick: Size) -> Bool {
     and (every mark in tape.wax { mark.tick < tick })
 }
 
-pub fn play(take picture: Picture, edit rng: Rng) -> Game {
-  claim has_no_strays(result.tape.wax, old picture)
-  claim has_no_gaps(result.tape.wax, old picture)
-  claim is_final_throw(result.tape, result.final_throw_tick)
+// Returns none if the stones haven't finished the picture after so many ends.
+pub fn play(take picture: Picture, most_ends: Size, edit rng: Rng) -> Game? {
+  claim if result is some(game) { has_no_strays(game.tape.wax, old picture) }
+  claim if result is some(game) { has_no_gaps(game.tape.wax, old picture) }
+  claim if result is some(game) { is_final_throw(game.tape, game.final_throw_tick) }
+  claim if result is some(game) { game.ends.size <= most_ends }
 
   var crew = Crew()
   tape = Tape(Orders { brooms: crew.brush([none; stone_count]) })
@@ -56,7 +55,7 @@ pub fn play(take picture: Picture, edit rng: Rng) -> Game {
 
   var ends = List<End>()
   while not rink.conspiracy.is_finished() {
-    if ends.size == most_ends { panic("the stones can reach every stroke") }
+    if ends.size == most_ends { return none }
     ends.push(rink.play_end(edit rng))
     rink.pause(pause_between_ends)
   }

@@ -1,5 +1,6 @@
 import ./crew { running_speed }
 import ./fixtures { expect_faithful, portrait_game }
+import ./picture { hand_drawn }
 import ./portrait { Animal }
 
 test "the stones draw the whole picture, and nothing else" (animal: Animal, seed: u32) {
@@ -73,4 +74,12 @@ test "the stone that's nearest the button scores, if it's in the house" {
   expect scorer(stones) is none
   stones[1] = Stone { at: button + point(0.0, 21.0), heading: 0, speed: 0, spin: :clockwise }
   expect scorer(stones) == :yellow
+}
+
+test "a match may take all of the ends that it's allowed, and no more" {
+  needed = portrait_game(:walrus, 1).1.ends.size
+  allowed = each(needed - 1, needed)
+  var rng = random.new(1)
+  played = play(hand_drawn(Animal.walrus.portrait(), edit rng), allowed, edit rng)
+  expect played?.ends.size == if allowed == needed { some(needed) } else { none }
 }

@@ -1,13 +1,14 @@
-import ./fixtures { dots_in, has_duck, small }
+import ./drawing { Drawing }
+import ./fixtures { Kind, boat, dots_in, has_duck, show_of, small }
 import ./message { Message }
 import ./stage { Stage, least_width }
 import ./subject { Subject }
 
 test "captions fit, stay up long enough to read, and are all in the highlights" (
   seed: u16,
-  has_note: Bool,
+  kind: Kind,
 ) {
-  afternoon = Show(seed, small, if has_note { Message("W".repeat(36)) } else { none })
+  afternoon = show_of(kind, "W".repeat(36), seed, small)
   script = Script(afternoon)
   shown = script.highlights().map(tick => script.captions(tick))
   expect shown.all(both => max(both.narration.size, both.aside.size) <= least_width - 2)
@@ -21,11 +22,11 @@ test "captions fit, stay up long enough to read, and are all in the highlights" 
   }
 }
 
-test "nobody names the picture before the flood" (seed: u16, has_note: Bool) {
-  afternoon = Show(seed, small, if has_note { Message("zebra") } else { none })
+test "nobody names the picture before the flood" (seed: u16, kind: Kind) {
+  afternoon = show_of(kind, "zebra", seed, small)
   secret = match afternoon.subject {
     :portrait(animal) => animal.name
-    :note(_) => "ZEBRA"
+    :note(_) | :drawing(_) => "ZEBRA"
   }
 
   script = Script(afternoon)
@@ -53,7 +54,8 @@ test "the size of the terminal changes neither the match nor its captions" {
 test "until the flood, no caption or frame depends on the subject, except through the wax" {
   afternoon = Show(u32(each(1..=2)), small, Message("zebra"))
   var swapped = copy afternoon
-  swapped.subject = each(Subject.portrait(:owl), Subject.note(Message("Pub at 8?")))
+  swapped.subject =
+    each(Subject.portrait(:owl), Subject.note(Message("Pub at 8?")), Subject.drawing(Drawing(boat)))
   (script, other) = (Script(afternoon), Script(swapped))
   for tick in 0..afternoon.reveal_tick() { expect script.captions(tick) == other.captions(tick) }
   for tick in 0..afternoon.reveal_tick() by 170 {
@@ -74,12 +76,12 @@ test "wax that's only just under the shore isn't announced as a line" {
 
 test "the lines that the commentator points out can be seen, on any stage" (
   seed: u32,
-  has_note: Bool,
+  kind: Kind,
   spare_columns: u8,
   spare_rows: u8,
 ) {
   for sized in [small, Stage.within(79 + Int(spare_columns), 23 + Int(spare_rows) / 4)] {
-    afternoon = Show(seed, sized, if has_note { Message("Pub at 8?") } else { none })
+    afternoon = show_of(kind, "Pub at 8?", seed, sized)
     for (words, least_dots) in [("a white line", 10), ("a curve there", 40)] {
       frame = frame_captioned(afternoon, words) else continue
       expect dots_in(frame).size >= least_dots
@@ -98,12 +100,12 @@ fn expect_ducks_if_announced(afternoon: Show) {
 
 test "there's a duck in the frame whenever ducks are announced, on any stage" (
   seed: u32,
-  has_note: Bool,
+  kind: Kind,
   spare_columns: u8,
   spare_rows: u8,
 ) {
   for sized in [small, Stage.within(79 + Int(spare_columns), 23 + Int(spare_rows) / 4)] {
-    expect_ducks_if_announced(Show(seed, sized, if has_note { Message("Pub at 8?") } else { none }))
+    expect_ducks_if_announced(show_of(kind, "Pub at 8?", seed, sized))
   }
 }
 

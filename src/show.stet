@@ -28,13 +28,17 @@ pub type Show {
     @puddles.stage,
   )
 
-// It can use no clock and no outside randomness, so its arguments decide everything.
-pub fn Show.new(seed: u32, stage: Stage, message: Message? = none) -> Show uses nothing {
+pub fn Show.new(seed: u32, stage: Stage, message: Message? = none) -> Show {
+  Show.of(Subject.choose(seed, message), seed, stage) else panic("the stones reach every stroke")
+}
+
+// It can use no clock and no outside randomness, so its arguments decide everything. Returns none
+// if the subject is too much to draw.
+pub fn Show.of(about: Subject, seed: u32, stage: Stage) -> Show? uses nothing {
   var rng = random.new(seed)
 
-  about = Subject.choose(seed, message)
   revenge = Revenge.all[rng.below(Revenge.all.size)]
-  played = game.play(hand_drawn(about.picture(), edit rng), edit rng)
+  played = try game.play(hand_drawn(about.picture(), edit rng), about.most_ends(), edit rng)
   puddles = Puddles(Thaw(played, edit rng), played.tape.wax, stage)
   Show { seed, subject: about, game: played, puddles, revenge }
 }

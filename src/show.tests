@@ -1,4 +1,6 @@
-import ./fixtures { dots_in, expect_faithful, intended_picture, piped, small }
+import ./fixtures {
+  Kind, boat, dots_in, drawing_show, expect_faithful, intended_picture, piped, show_of, small,
+}
 import ./geometry { distance, distance_to_boards }
 import ./sheet { hack }
 import ./stage { Dot }
@@ -39,8 +41,8 @@ test "the islands get a duck each, besides the four on the water" {
   expect end.count("\\_o<") + end.count(">o_/") == 7 + 4
 }
 
-test "a show's stones draw its own subject" (seed: u32, has_note: Bool) {
-  afternoon = Show(seed, small, if has_note { Message("Pub at 8?") } else { none })
+test "a show's stones draw its own subject" (seed: u32, kind: Kind) {
+  afternoon = show_of(kind, "Pub at 8?", seed, small)
   expect_faithful(intended_picture(afternoon), afternoon.game)
 }
 
@@ -76,12 +78,12 @@ fn expect_secret_kept(afternoon: Show) {
 
 test "no frame before the final stone shows much of the picture, on any stage" (
   seed: u32,
-  has_note: Bool,
+  kind: Kind,
   spare_columns: u8,
   spare_rows: u8,
 ) {
   sized = Stage.within(79 + Int(spare_columns), 23 + Int(spare_rows) / 4)
-  expect_secret_kept(Show(seed, sized, if has_note { Message("Pub at 8?") } else { none }))
+  expect_secret_kept(show_of(kind, "Pub at 8?", seed, sized))
 }
 
 test "the shares hold in dots, though a border has more of them to a step than a letter has" {
@@ -160,4 +162,18 @@ test "a seed's stones travel as they did when these totals were recorded" {
   played = afternoon.game
   headings = played.tape.snapshots.sum(sheet => sheet.stones.sum(stone => stone?.heading else 0))
   expect (played.final_throw_tick, played.tape.wax.size, headings) == recorded
+}
+
+test "some of the boat's sea or sun shows before the final stone, and then all of it" (seed: u32) {
+  for sized in [small, piped] {
+    afternoon = drawing_show(boat, seed, sized)
+    clues = dots_laid(afternoon, mark => mark.ink is :outline)
+    expect dots_at(afternoon, afternoon.game.final_throw_tick - 1).has_any(clues)
+    expect dots_at(afternoon, afternoon.reveal_tick()) == dots_laid(afternoon, _ => true)
+  }
+}
+
+test "a drawing's names don't affect the stones" (seed: u32) {
+  ship = "name ship\n" + boat.lines()[4..].join("\n")
+  expect drawing_show(ship, seed).game.tape.wax == drawing_show(boat, seed).game.tape.wax
 }

@@ -1,9 +1,11 @@
 // What a match is secretly about.
+import ./drawing { Drawing }
+import ./easel
 import ./message { Message, spelling }
 import ./picture { Picture }
 import ./portrait { Animal }
 
-pub type Subject = portrait(Animal) | note(Message)
+pub type Subject = portrait(Animal) | note(Message) | drawing(Drawing)
 
 // Seed 1 is the walrus, and the next seeds go through the other animals.
 pub fn Subject.choose(seed: u32, message: Message?) -> Subject {
@@ -15,13 +17,20 @@ pub fn Subject.picture(self) -> Picture {
   match self {
     :portrait(animal) => animal.portrait()
     :note(note) => note.picture()
+    :drawing(drawing) => easel.picture(drawing.shapes)
   }
+}
+
+// Even the longest message takes fewer than half of its limit.
+pub fn Subject.most_ends(self) -> Size {
+  if self is :drawing(_) { 10 } else { 30 }
 }
 
 pub fn Subject.announcement(self) -> Text {
   match self {
     :portrait(animal) => "It is an enormous portrait of the umpire as {animal.title}."
     :note(note) => "It is a message for you: {note.text}"
+    :drawing(drawing) => "It is a drawing for you: {drawing.names[0].text}"
   }
 }
 
@@ -30,18 +39,23 @@ pub fn Subject.finishing_touch(self, stone: Str) -> Text {
   match self {
     :portrait(_) => "{stone} is the pea in his whistle. He disallows the point."
     :note(_) => "{stone} is the wax seal. The umpire disallows the point, for passing notes."
+    :drawing(_) => "{stone} is the signature. The umpire disallows the point, for graffiti."
   }
 }
 
 pub fn Subject.verdict(self, guess: Str) -> Str {
   said = spelling(guess)
-  (answer, near_misses) = match self {
-    :portrait(animal) => (spelling(animal.name), "UMPIRE REF REFEREE FACE PORTRAIT")
-    :note(note) => (copy note.text, "MESSAGE NOTE LETTER WORD")
+  (answers, near_misses): (List<Text>, Str) = match self {
+    :portrait(animal) => ([spelling(animal.name)], "UMPIRE REF REFEREE FACE PORTRAIT")
+    :note(note) => ([note.text], "MESSAGE NOTE LETTER WORD")
+    :drawing(drawing) => (drawing.names.map(name => name.text), "DRAWING PICTURE DOODLE")
   }
 
   if said.is_blank() { return "The stones thank you for not telling." }
-  if gives_answer(said, answer) { return "You guessed it! Agnes wants to know who talked." }
+  if answers.any(answer => gives_answer(said, answer)) {
+    return "You guessed it! Agnes wants to know who talked."
+  }
+
   bare = bare_words(said)
   if near_misses.words().any(word => mentions(bare, word) or mentions(bare, "{word}S")) {
     return "You were close. Dougal nearly fainted."

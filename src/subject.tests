@@ -1,3 +1,5 @@
+import ./fixtures { boat }
+
 const near_words = ["umpire", "ref", "face", "portrait", "message", "note", "letter", "word"]
 
 test "an animal's name is right, whatever punctuation is around it" {
@@ -82,4 +84,16 @@ test "a guess is right just when a row of its words runs together into the answe
   for words in small_guesses() {
     expect about.verdict(words.join(gap)).starts_with("You guessed it") == is_right(words, letters)
   }
+}
+
+test "any of a drawing's names is right, and a word for a drawing is close" {
+  (guess, verdict) = each(
+    (each("a boat", "Yacht?", "sailingboat", "a picture of a yacht"), "You guessed it"),
+    (each("some doodles", "a drawing", "Pictures!", "doodle"), "You were close"),
+    (
+      each("boats", "sailing", "a walrus", "the umpire", "a note", "picturesque"),
+      "You guessed wrong",
+    ),
+  )
+  expect Subject.drawing(Drawing(boat)).verdict(guess).starts_with(verdict)
 }
