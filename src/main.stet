@@ -2,10 +2,12 @@
 import cli
 import io
 import terminal
+import ./drawing { BadDrawing, Draft, Drawing }
 import ./message { Message }
 import ./projector { Pace, Projector }
 import ./show { Show }
 import ./stage { Stage, least_height, least_width }
+import ./subject { Subject }
 import ./surface
 import ./ticket { Ticket }
 import ./usher { Usher }
@@ -21,6 +23,7 @@ type ColorChoice = auto | always | off
 data Options {
   seed: u32?,                  // which match to play (1 by default)
   message: Text?,              // have the stones draw this, in up to 36 characters
+  drawing: cli.File?,          // have the stones draw the picture that this file describes
   make_ticket: Bool,           // print a ticket that hides the message, to send to a friend
   ticket: Text?,               // play the match on a friend's ticket
   wax: Bool,                   // go straight to the replay, with the wax showing
@@ -31,11 +34,14 @@ data Options {
   where ticket is none or not wax,
     "a ticket's replay is offered after the match, so leave out --wax",
     ticket is none or (seed is none and message is none), "a ticket has its own seed and message",
+    drawing is none or (message is none and ticket is none),
+    "a drawing can't come with a message or a ticket",
     not make_ticket or message is not none, "--make-ticket needs a --message"
 
 Options is cli.Cli {
   seed as "-s --seed N",
   message as "-m --message TEXT",
+  drawing as "-d --drawing FILE",
   ticket as "-t --ticket CODE",
   wax as "-w --wax",
   speed as "--speed N",
@@ -77,15 +83,23 @@ fn would_miss_questions() -> Bool {
 
 fn refuse(reason: LogLine) -> u8 { io.report(2, "stones: {reason}") }
 
+const too_much: LogLine = "that's too much to draw in ten ends. Try fewer or shorter lines"
+
+fn read_drawing(file: cli.File) -> Drawing {
+  var draft = Draft()
+  for piece in io.reader(file.path()) { draft.add(piece) }
+  draft.finish()
+}
+
 fn main() -> u8 {
   // Whatever the options, someone with a ticket sees a whole match before any wax on dry ice.
   claim before surface.draw_mark { Ticket.read never called or Usher.play_match returned _ }
 
   options = cli.read<Options>(program) catch e { return cli.report(e) }
-  var seed = options.seed else 1, note: Message? = none
+  var seed = options.seed else 1, about = Subject.choose(seed, none)
   if options.ticket is some(code) {
     ticket = Ticket.read(code) else return refuse("that ticket is torn. Was all of it copied?")
-    (seed, note) = (ticket.seed, ticket.message)
+    (seed, about) = (ticket.seed, :note(ticket.message))
   } else if options.message is some(typed) {
     message = Message(typed) catch e { return refuse("{e}") }
     if options.make_ticket {
@@ -93,12 +107,21 @@ fn main() -> u8 {
       return 0
     }
 
-    note = message
+    about = :note(message)
+  } else if options.drawing is some(file) {
+    drawing = read_drawing(file) catch e {
+      return match e {
+        BadDrawing(bad) => refuse("{bad}")
+        io.Error(unreadable) => io.report(1, "stones: {unreadable}")
+      }
+    }
+
+    about = :drawing(drawing)
   }
 
   input = if options.no_questions or would_miss_questions() { none } else { some(io.stdin()) }
   var usher = Usher { projector: set_up(options), input }
-  first = Show(seed, usher.projector.stage, note)
+  first = Show.of(about, seed, usher.projector.stage) else return refuse(too_much)
   usher.host(first, options.wax) catch e { return io.report(1, "stones: {e}") }
   0
 }

@@ -1,5 +1,5 @@
-import server/scenarios { CommandResult, run_command, start_command }
-import ./fixtures { dots_in, has_duck, piped, small }
+import server/scenarios { CommandResult, run_command, start_command, write_file }
+import ./fixtures { boat, dots_in, has_duck, piped, small }
 
 fn with_program(scene: fn()) { scenarios.run(main, autostart: false, scene) }
 
@@ -261,4 +261,88 @@ test "any match asks once, when only the final stone is left" (seed: u32, has_no
       expect afternoon.frame(last_throw - 1).lines(false).all(line => frames[asked].contains(line))
     }
   })
+}
+
+fn run_drawing(text: Str, options: Str = "", input: Str = "") -> CommandResult {
+  write_file("sketch.txt", text)
+  run_command("--drawing sketch.txt {options}", input: input)
+}
+
+fn expect_refused(run: CommandResult, reason: Str) {
+  expect run.exit_code == 2 and run.stdout == "" and run.stderr.contains(reason)
+}
+
+test "a drawing is kept secret, announced, judged, replayed and then left behind" with scenarios {
+  with_program(() => {
+    run = run_drawing(boat, input: "Yacht?\nr\nn\n\nm hi\n\nq\n")
+    expect run.exit_code == 0 and run.stderr == ""
+    expect_in_order(run.stdout, [
+      "What are they drawing?",
+      "It is a drawing for you: SAILING BOAT",
+      "The umpire disallows the point, for graffiti.",
+      "That was match 1. You guessed it",
+      run_drawing(boat, "--wax --no-questions").stdout,
+      "octopus",
+      "It is a message for you: HI",
+    ])
+
+    build_up = run.stdout.cut_text("It is a drawing for you").0.lower_ascii()
+    expect not build_up.contains("sailing") and not build_up.contains("yacht")
+  })
+}
+
+test "a drawing's layout doesn't affect the match, nor its names the replay" with scenarios {
+  with_program(() => {
+    (names, shapes) = (boat.lines()[1..4].join("\n"), boat.lines()[4..].join("\n"))
+    retyped = "{shapes.upper_ascii()}\n{names.replace("name", "NAME")}\n".replace("\n", "\r\n")
+    expect run_drawing(retyped) == run_drawing(boat)
+    expect run_drawing("name ship\n{shapes}", "--wax --no-questions")
+      == run_drawing(boat, "--wax --no-questions")
+  })
+}
+
+test "a drawing with a faulty line is refused with its number" with scenarios {
+  with_program(() => {
+    for line in [
+      "line 5,5",
+      "line 5,5 5,5",
+      "curve 0,0 1000,4",
+      "line 0,0 2.5,4",
+      "circle 5,5 0",
+      "square 1,1 4",
+      "clue name sea",
+      "name dinghy",
+    ] {
+      expect_refused(run_drawing("{boat}\n{line}\n"), "line 10")
+    }
+
+    expect run_drawing(boat.replace("sailing boat", "?!")) == CommandResult {
+      exit_code: 2,
+      stderr: "stones: line 2: a name needs a letter or a digit\n",
+    }
+  })
+}
+
+test "a drawing that lacks a part, has too many points or has a rival is refused" with scenarios {
+  with_program(() => {
+    without = each("name", "line")
+    rest = boat.lines().filter(line => not line.starts_with(without)).join("\n")
+    expect_refused(run_drawing(rest), "the drawing needs a")
+    expect_refused(run_drawing(""), "the drawing needs a name")
+    expect_refused(run_drawing("name a\nline{" 0,0".repeat(400)} 1,1"), "at most 400 points")
+    expect_refused(run_drawing(boat, each("-m hi", "-t {sent_ticket}")), "can't come with")
+  })
+}
+
+test "a drawing that can't be read exits with 1" with scenarios {
+  with_program(() => {
+    run = run_command(each("-d missing.txt", "-d ."))
+    expect run.exit_code == 1 and run.stdout == "" and run.stderr != ""
+  })
+}
+
+const scribble = "name scribble\nline" + " 0,0 999,500".repeat(200)
+
+test "a drawing that would take more than ten ends is refused before any frame" with scenarios {
+  with_program(() => expect_refused(run_drawing(scribble, each("", "--wax")), "too much to draw"))
 }
