@@ -22,6 +22,8 @@ pub type Conspiracy {
   pub readonly picture: ProofOnly<Picture>,
   undrawn: Picture,
   errands: List<Errand>,
+  // How many routes a stone may weigh up each time that it looks for a stroke.
+  most_routes: Size?,
   rng: Rng,
 }
   claim every stroke in @undrawn { is_part_of(@picture, stroke.ink, stroke.path) }
@@ -64,7 +66,7 @@ const worthwhile_length = 20.0
 
 const nothing = Move { sweep: none, crayon: none }
 
-pub fn Conspiracy.new(take picture: Picture, take rng: Rng) -> Conspiracy {
+pub fn Conspiracy.new(take picture: Picture, most_routes: Size?, take rng: Rng) -> Conspiracy {
   claim identical(result.picture, old picture)
   claim every ink: Ink, at: Point {
     if is_in(old picture, ink, at) { result.owes(ink, at) }
@@ -74,6 +76,7 @@ pub fn Conspiracy.new(take picture: Picture, take rng: Rng) -> Conspiracy {
     picture: proof_only(picture),
     undrawn: picture,
     errands: List.filled(stone_count, Errand.coasting(0)),
+    most_routes,
     rng,
   }
 }
@@ -202,7 +205,7 @@ fn Conspiracy.take_stroke(edit self, stone: Stone, flourish: F64) -> Route? {
     }
   }
 
-  chosen = try best_offer(@undrawn, stone, flourish)
+  chosen = try best_offer(@undrawn, stone, flourish, @most_routes)
   _ = @undrawn.remove(chosen.index)
   chosen.route
 }
@@ -215,10 +218,10 @@ spec fn is_fair(offer: Offer, strokes: [Stroke]) -> Bool {
     and (every at in stroke.path { offer.route.owes(stroke.ink, at) })
 }
 
-fn best_offer(strokes: [Stroke], stone: Stone, flourish: F64) -> Offer? {
+fn best_offer(strokes: [Stroke], stone: Stone, flourish: F64, most_routes: Size?) -> Offer? {
   claim if result is some(offer) { is_fair(offer, strokes) }
 
-  var best: Offer? = none
+  var best: Offer? = none, routes = 0
   for index, stroke in strokes {
     for way in [stroke, Stroke { ..stroke, path: stroke.path.reversed() }] {
       // A route is costly to work out, and can't be shorter than a straight line.
@@ -226,7 +229,9 @@ fn best_offer(strokes: [Stroke], stone: Stone, flourish: F64) -> Offer? {
       spare = stone.range() - min(length(way.path), worthwhile_length)
       longest_trip = min(spare, to_beat - reluctance(way))
       if distance(stone.at, way.path[0]) >= longest_trip { continue }
+      if most_routes == routes { return best }
 
+      routes += 1
       route = Route.to(way, stone, flourish) else Route.to(way, stone, tightest_turn) else continue
       trip = route.lead_in_length()
       if trip < longest_trip { best = Offer { index, route, cost: trip + reluctance(way) } }

@@ -18,7 +18,7 @@ pub const piped = Stage.within(102, 33)
 pub fn portrait_game(animal: Animal, seed: Int) -> (Picture, Game) {
   var rng = random.new(seed)
   picture = hand_drawn(animal.portrait(), edit rng)
-  (picture, game.play(picture, 30, edit rng) else panic("they finish"))
+  (picture, game.play(picture, game.full_effort, edit rng) else panic("they finish"))
 }
 
 // Whether each of the points is within `gap` of one of the others. The gap can be up to 4.

@@ -41,21 +41,29 @@ spec fn is_final_throw(tape: Tape, tick: Size) -> Bool {
     and (every mark in tape.wax { mark.tick < tick })
 }
 
-// Returns none if the stones haven't finished the picture after so many ends.
-pub fn play(take picture: Picture, most_ends: Size, edit rng: Rng) -> Game? {
+// How hard the stones try: the ends that they may take, and the routes that they weigh up at a
+// time.
+pub data Effort { most_ends: Size, most_routes: Size? }
+
+// Even the longest message takes fewer than half of these ends.
+pub const full_effort = Effort { most_ends: 30, most_routes: none }
+
+// Returns none if the stones run out of ends before they've finished the picture.
+pub fn play(take picture: Picture, effort: Effort, edit rng: Rng) -> Game? {
   claim if result is some(game) { has_no_strays(game.tape.wax, old picture) }
   claim if result is some(game) { has_no_gaps(game.tape.wax, old picture) }
   claim if result is some(game) { is_final_throw(game.tape, game.final_throw_tick) }
-  claim if result is some(game) { game.ends.size <= most_ends }
+  claim if result is some(game) { game.ends.size <= effort.most_ends }
 
   var crew = Crew()
   tape = Tape(Orders { brooms: crew.brush([none; stone_count]) })
-  var rink = Rink { tape, crew, conspiracy: Conspiracy(picture, random.new(rng.next())) }
+  conspiracy = Conspiracy(picture, effort.most_routes, random.new(rng.next()))
+  var rink = Rink { tape, crew, conspiracy }
   rink.pause(opening_pause)
 
   var ends = List<End>()
   while not rink.conspiracy.is_finished() {
-    if ends.size == most_ends { return none }
+    if ends.size == effort.most_ends { return none }
     ends.push(rink.play_end(edit rng))
     rink.pause(pause_between_ends)
   }

@@ -80,6 +80,7 @@ test "a match may take all of the ends that it's allowed, and no more" {
   needed = portrait_game(:walrus, 1).1.ends.size
   allowed = each(needed - 1, needed)
   var rng = random.new(1)
-  played = play(hand_drawn(Animal.walrus.portrait(), edit rng), allowed, edit rng)
+  effort = Effort { ..full_effort, most_ends: allowed }
+  played = play(hand_drawn(Animal.walrus.portrait(), edit rng), effort, edit rng)
   expect played?.ends.size == if allowed == needed { some(needed) } else { none }
 }

@@ -31,7 +31,7 @@ fn random_message(length: Length, seed: u32) -> Message {
 fn expect_drawn(note: Message, seed: Int) {
   var rng = random.new(seed)
   wanted = hand_drawn(note.picture(), edit rng)
-  expect_faithful(wanted, game.play(wanted, 30, edit rng) else panic("they finish"))
+  expect_faithful(wanted, game.play(wanted, game.full_effort, edit rng) else panic("they finish"))
 }
 
 test "laying out a message loses no letter" (length: Length, seed: u32) {

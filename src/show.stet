@@ -38,7 +38,7 @@ pub fn Show.of(about: Subject, seed: u32, stage: Stage) -> Show? uses nothing {
   var rng = random.new(seed)
 
   revenge = Revenge.all[rng.below(Revenge.all.size)]
-  played = try game.play(hand_drawn(about.picture(), edit rng), about.most_ends(), edit rng)
+  played = try game.play(hand_drawn(about.picture(), edit rng), about.effort(), edit rng)
   puddles = Puddles(Thaw(played, edit rng), played.tape.wax, stage)
   Show { seed, subject: about, game: played, puddles, revenge }
 }

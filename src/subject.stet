@@ -1,6 +1,7 @@
 // What a match is secretly about.
 import ./drawing { Drawing }
 import ./easel
+import ./game { Effort, full_effort }
 import ./message { Message, spelling }
 import ./picture { Picture }
 import ./portrait { Animal }
@@ -21,9 +22,10 @@ pub fn Subject.picture(self) -> Picture {
   }
 }
 
-// Even the longest message takes fewer than half of its limit.
-pub fn Subject.most_ends(self) -> Size {
-  if self is :drawing(_) { 10 } else { 30 }
+// A drawing can have hundreds of strokes in one place, which are all about as good as each other.
+// Weighing up a route to each would take too long, and an ordinary drawing seldom needs many.
+pub fn Subject.effort(self) -> Effort {
+  if self is :drawing(_) { Effort { most_ends: 10, most_routes: 32 } } else { full_effort }
 }
 
 pub fn Subject.announcement(self) -> Text {
