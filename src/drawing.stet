@@ -61,6 +61,23 @@ pub fn Drawing.new(text: [u8]) -> Drawing {
   draft.finish()
 }
 
+// The drawing as it would be written, with no comments or extra spaces.
+pub fn Drawing.text(self) -> Text {
+  (@names.map(name => "name {name.text}") + @shapes.map(shape_text)).join("\n")
+}
+
+fn shape_text(shape: Shape) -> Text {
+  figure = match shape.figure {
+    :line(knots) => "line {knots.map(knot_text).join(" ")}"
+    :curve(knots) => "curve {knots.map(knot_text).join(" ")}"
+    :circle(center, radius) => "circle {knot_text(center)} {radius}"
+  }
+
+  if shape.ink is :giveaway { figure } else { "clue {figure}" }
+}
+
+fn knot_text(knot: Knot) -> Text { "{knot.0},{knot.1}" }
+
 // A drawing that's being read. It keeps neither comments nor extra spaces, so a file of any size
 // takes little memory, and an endless line is found to be faulty.
 pub type Draft {

@@ -21,14 +21,14 @@ type ColorChoice = auto | always | off
 
 // A suspiciously bad curling match. Keep an eye on the puddles.
 data Options {
-  seed: u32?,                  // which match to play (1 by default)
-  message: Text?,              // have the stones draw this, in up to 36 characters
-  drawing: cli.File?,          // have the stones draw the picture that this file describes
-  make_ticket: Bool,           // print a ticket that hides the message, to send to a friend
-  ticket: Text?,               // play the match on a friend's ticket
-  wax: Bool,                   // go straight to the replay, with the wax showing
-  no_questions: Bool,          // don't stop for a guess, or ask what to watch next
-  speed: Pace = 1,             // play N times as fast
+  seed: u32?,  // which match to play (1 by default)
+  message: Text?,  // have the stones draw this, in up to 36 characters
+  drawing: cli.File?,  // have the stones draw the picture that this file describes
+  make_ticket: Bool,  // print a ticket that hides the message or drawing, to send to a friend
+  ticket: Text?,  // play the match on a friend's ticket
+  wax: Bool,  // go straight to the replay, with the wax showing
+  no_questions: Bool,  // don't stop for a guess, or ask what to watch next
+  speed: Pace = 1,  // play N times as fast
   color: ColorChoice = :auto,  // whether to use color
 }
   where ticket is none or not wax,
@@ -36,7 +36,8 @@ data Options {
     ticket is none or (seed is none and message is none), "a ticket has its own seed and message",
     drawing is none or (message is none and ticket is none),
     "a drawing can't come with a message or a ticket",
-    not make_ticket or message is not none, "--make-ticket needs a --message"
+    not make_ticket or message is not none or drawing is not none,
+    "--make-ticket needs a --message or a --drawing"
 
 Options is cli.Cli {
   seed as "-s --seed N",
@@ -99,11 +100,11 @@ fn main() -> u8 {
   var seed = options.seed else 1, about = Subject.choose(seed, none)
   if options.ticket is some(code) {
     ticket = Ticket.read(code) else return refuse("that ticket is torn. Was all of it copied?")
-    (seed, about) = (ticket.seed, :note(ticket.message))
+    (seed, about) = (ticket.seed, ticket.subject())
   } else if options.message is some(typed) {
     message = Message(typed) catch e { return refuse("{e}") }
     if options.make_ticket {
-      Console.print(Ticket { seed, message }.code())
+      Console.print(Ticket { seed, secret: :note(message) }.code())
       return 0
     }
 
@@ -117,6 +118,15 @@ fn main() -> u8 {
     }
 
     about = :drawing(drawing)
+    if options.make_ticket {
+      // The stones play the same match on every stage, so any will do to try it.
+      if Show.of(about, seed, Stage.within(least_width, least_height)) is none {
+        return refuse(too_much)
+      }
+
+      Console.print(Ticket { seed, secret: :drawing(drawing) }.code())
+      return 0
+    }
   }
 
   input = if options.no_questions or would_miss_questions() { none } else { some(io.stdin()) }

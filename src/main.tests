@@ -343,6 +343,33 @@ test "a drawing that can't be read exits with 1" with scenarios {
 
 const scribble = "name scribble\nline" + " 0,0 999,500".repeat(200)
 
-test "a drawing that would take more than ten ends is refused before any frame" with scenarios {
-  with_program(() => expect_refused(run_drawing(scribble, each("", "--wax")), "too much to draw"))
+test "a drawing that would take more than ten ends gets no frame and no ticket" with scenarios {
+  with_program(() => {
+    expect_refused(run_drawing(scribble, each("", "--wax", "--make-ticket")), "too much to draw")
+  })
+}
+
+test "a homemade ticket that's too much to draw is refused too" with scenarios {
+  code = Ticket { seed: 1, secret: :drawing(Drawing(scribble)) }.code()
+  with_program(() => expect_refused(run_command("-t {code}"), "too much to draw"))
+}
+
+test "a drawing's ticket needs no file, and has a ticket's rules" with scenarios {
+  with_program(() => {
+    own = run_drawing(boat, "--seed 7", "a boat\nr\nq\n")
+    made = run_drawing(boat, "--seed 7 --make-ticket")
+    expect made.exit_code == 0 and made.stdout.lines().size == 1
+
+    code = made.stdout.trim()
+    write_file("sketch.txt", "")
+    expect run_command("--ticket {code}", input: "a boat\nr\nq\n") == own
+    expect_refused(run_command("--ticket {code} --wax"), "replay is offered after the match")
+    expect_refused(run_command("--ticket {code} --seed 7"), "a ticket has its own seed")
+    expect_refused(run_command("--ticket {code} --make-ticket"), "--make-ticket needs")
+
+    middle = code.size / 2
+    typo = code[..middle] + (if code[middle] == 'a' { "b" } else { "a" }) + code[middle + 1..]
+    expect_refused(run_command("--ticket {typo}"), "torn")
+    expect_refused(run_command("--ticket {code[..code.size - 10]}"), "torn")
+  })
 }

@@ -1,17 +1,36 @@
-// A ticket holds a seed and a message, so that a friend can play the match without typing the
-// message. It's scrambled against a glance, and isn't encrypted.
+// A ticket holds a seed and a message or a drawing, so that a friend can play the match without
+// seeing either. It's scrambled against a glance, and isn't encrypted.
 import codec { Base32Options }
 import crc
 import random
+import ./drawing { Drawing }
 import ./message { Message }
+import ./subject { Subject }
 
-pub data Ticket { seed: u32, message: Message }
+pub type Secret = note(Message) | drawing(Drawing)
+
+pub data Ticket { seed: u32, secret: Secret }
+
+// This comes before a drawing's text, and no message can start with it.
+const drawing_mark = "\n"
+
+pub fn Ticket.subject(self) -> Subject {
+  match @secret {
+    :note(note) => :note(note)
+    :drawing(drawing) => :drawing(drawing)
+  }
+}
 
 const unpadded = Base32Options { hex: false, padded: false }
 
 // The code is a checksum, and then the seed and the text, which are scrambled by that checksum.
 pub fn Ticket.code(self) -> Text {
-  contents = concat([@seed.be_bytes(), @message.text])
+  text = match @secret {
+    :note(note) => copy note.text
+    :drawing(drawing) => drawing_mark + drawing.text()
+  }
+
+  contents = concat([@seed.be_bytes(), text])
   checksum = crc.crc32(0, contents)
   codec.base32_with(concat([checksum.be_bytes(), scrambled(contents, checksum)]), unpadded)
     .lower_ascii()
@@ -25,8 +44,13 @@ pub fn Ticket.read(code: Str) -> Ticket? {
   if crc.crc32(0, contents) != checksum { return none }
 
   seed = try contents.be32(0)
-  message = Message(try contents[4..].utf8()) catch _ { return none }
-  Ticket { seed, message }
+  secret = parse_secret(try contents[4..].utf8()) catch _ { return none }
+  Ticket { seed, secret }
+}
+
+// Anyone can make a ticket with the right checksum, so its text is held to the usual rules.
+fn parse_secret(text: Str) -> Secret {
+  if text.starts_with(drawing_mark) { :drawing(Drawing(text)) } else { :note(Message(text)) }
 }
 
 // Scrambling twice with one key gives the bytes back.

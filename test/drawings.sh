@@ -20,12 +20,17 @@ repeat() { yes "$2" | head -n "$1"; }
 
 # Strokes that are all in one place are the hardest for a stone to choose between.
 { echo name heap; echo 'line 0,0 999,540'; repeat 398 'circle 0,0 1'; } > heap.txt
-for file in scribble.txt rings.txt heap.txt; do refused 'too much to draw' -d $file; done
+for file in scribble.txt rings.txt heap.txt; do
+  refused 'too much to draw' -d $file
+  refused 'too much to draw' -d $file --make-ticket
+done
 
 # This has the most shapes that a drawing can have.
 { echo name spots; for i in $(seq 0 399); do echo "circle $((i % 25 * 40)),$((i / 25 * 35)) 1"; done; } > spots.txt
 timeout 10 "$PROGRAM" -d spots.txt --no-questions > spots.out
 grep -q 'It is a drawing for you: SPOTS' spots.out
+ticket=$(timeout 10 "$PROGRAM" -d spots.txt --make-ticket)
+timeout 10 "$PROGRAM" --ticket "$ticket" --no-questions | cmp - spots.out
 
 # A file may be any length, and needn't be text or even end.
 { printf '#'; head -c 20000000 /dev/zero; repeat 1000000 ''; cat spots.txt; } > long.txt
