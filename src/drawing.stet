@@ -14,6 +14,9 @@ pub type Figure = line(List<Knot>) | curve(List<Knot>) | circle(Knot, Radius)
 pub data Shape { ink: Ink, figure: Figure }
 
 pub type Drawing { pub readonly names: List<Message>, pub readonly shapes: List<Shape> }
+  claim 1 <= @names.size <= 3
+  claim @shapes.any(shape => shape.ink is :giveaway)
+  claim @shapes.sum(point_count) <= 400
 
 pub type Fault =
   | unknown_word
@@ -86,6 +89,7 @@ pub type Draft {
   line: List<u8> = [],
   line_number: Size = 1,
 }
+  claim @names.size <= most_names and @shapes.sum(point_count) <= most_points
 
 // Without its extra spaces, a line with all 400 points has at most 3,211 bytes.
 const longest_line = 65_536

@@ -96,6 +96,17 @@ fn main() -> u8 {
   // Whatever the options, someone with a ticket sees a whole match before any wax on dry ice.
   claim before surface.draw_mark { Ticket.read never called or Usher.play_match returned _ }
 
+  // A refusal comes before any frame or ticket, and never partway through.
+  claim if result == 2 { Usher.host never called and Ticket.code never called }
+
+  // A drawing only goes on a ticket once the stones have finished it, at that ticket's seed.
+  claim before Ticket.code(sent) {
+    sent.secret is :note(_)
+      or any Show.of(tried, tried_seed, _) returned some(_) {
+        tried == sent.subject() and tried_seed == sent.seed
+      }
+  }
+
   options = cli.read<Options>(program) catch e { return cli.report(e) }
   var seed = options.seed else 1, about = Subject.choose(seed, none)
   if options.ticket is some(code) {

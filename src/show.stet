@@ -35,6 +35,8 @@ pub fn Show.new(seed: u32, stage: Stage, message: Message? = none) -> Show {
 // It can use no clock and no outside randomness, so its arguments decide everything. Returns none
 // if the subject is too much to draw.
 pub fn Show.of(about: Subject, seed: u32, stage: Stage) -> Show? uses nothing {
+  claim if about is :drawing(_) and result is some(show) { show.game.ends.size <= 10 }
+
   var rng = random.new(seed)
 
   revenge = Revenge.all[rng.below(Revenge.all.size)]
