@@ -1,7 +1,6 @@
-import math { tau }
 import random
 import ./drawing { Drawing }
-import ./fixtures { all_near, boat }
+import ./fixtures { all_near, boat, many_sided_ring }
 import ./picture { hand_drawn }
 
 fn picture_of(shapes: Str) -> Picture { picture(Drawing("name test\n{shapes}").shapes) }
@@ -60,12 +59,7 @@ test "a corner ends a stroke exactly, however close together the points around i
 }
 
 test "a ring of many points isn't cut at each one, and overlaps at its joins" {
-  knots = List.filled_by(201, i => {
-    angle = tau * F64(i % 200) / 200.0
-    "{(500.0 + 400.0 * angle.cos()).round()},{(500.0 + 400.0 * angle.sin()).round()}"
-  })
-
-  [first, second] = picture_of("line {knots.join(" ")}") else panic("two stones share it")
+  [first, second] = picture_of(many_sided_ring()) else panic("two stones share it")
   expect first.path.last_items(3) == second.path.first_items(3)
   expect second.path.last_items(2) == first.path[1..3]
 }

@@ -1,4 +1,5 @@
 // Helpers for the tests of whole matches.
+import math { tau }
 import random
 import ./drawing { Drawing }
 import ./game { Game }
@@ -46,11 +47,11 @@ pub fn intended_picture(afternoon: Show) -> Picture {
 
 // A dot of an 80-column terminal is about 1.5 wide, so neither a gap nor a stray can be more. The
 // inks are compared separately, since the thaw only hides the wax that's marked as a giveaway.
-pub fn expect_faithful(picture: Picture, played: Game) {
+pub fn expect_faithful(picture: Picture, played: Game, has_clues: Bool = true) {
   for ink in Ink.all {
     wanted = picture.filter(stroke => stroke.ink == ink).flat_map(stroke => stroke.path)
     drawn = played.tape.wax.filter(mark => mark.ink == ink).flat_map(mark => [mark.from, mark.to])
-    expect not drawn.is_empty()
+    expect drawn.is_empty() == (ink is :outline and not has_clues)
     expect all_near(drawn, wanted, 1.5)
     expect all_near(wanted, drawn, 1.5)
   }
@@ -90,6 +91,16 @@ pub fn show_of(kind: Kind, words: Str, seed: u32, stage: Stage) -> Show {
     :note => Show(seed, stage, Message(words))
     :drawing => drawing_show(boat.replace("sailing boat", words), seed, stage)
   }
+}
+
+// A line through 200 points around a circle, and back to the first.
+pub fn many_sided_ring() -> Text {
+  knots = List.filled_by(201, i => {
+    angle = tau * F64(i % 200) / 200.0
+    "{(500.0 + 400.0 * angle.cos()).round()},{(500.0 + 400.0 * angle.sin()).round()}"
+  })
+
+  "line {knots.join(" ")}"
 }
 
 pub const boat = """

@@ -1,7 +1,10 @@
+import math { tau }
 import ./fixtures {
-  Kind, boat, dots_in, drawing_show, expect_faithful, intended_picture, piped, show_of, small,
+  Kind, boat, dots_in, drawing_show, expect_faithful, intended_picture, many_sided_ring, piped,
+  show_of, small,
 }
-import ./geometry { distance, distance_to_boards }
+import ./geometry { Point, distance, distance_to_boards, point }
+import ./portrait { Animal }
 import ./sheet { hack }
 import ./stage { Dot }
 import ./tape { Mark }
@@ -176,4 +179,127 @@ test "some of the boat's sea or sun shows before the final stone, and then all o
 test "a drawing's names don't affect the stones" (seed: u32) {
   ship = "name ship\n" + boat.lines()[4..].join("\n")
   expect drawing_show(ship, seed).game.tape.wax == drawing_show(boat, seed).game.tape.wax
+}
+
+fn flood_of(shapes: Str, seed: u32, sized: Stage) -> Set<Dot> {
+  afternoon = drawing_show("name test\n{shapes}", seed, sized)
+  dots_at(afternoon, afternoon.reveal_tick())
+}
+
+test "a level line goes across the middle of the ice, and an upright one down it" (seed: u32) {
+  long_way = "line " + List.filled_by(400, x => "{x},0").join(" ")
+  for level in ["line 0,5 9,5", long_way] {
+    dots = flood_of(level, seed, small).keys()
+    (left, right) = (small.dot_of(point(16.0, 48.0)), small.dot_of(point(158.0, 52.0)))
+    expect dots.all(((_, y)) => left.1 <= y <= right.1)
+    for x in left.0..=right.0 { expect dots.any(dot => dot.0 == x) }
+  }
+
+  dots = flood_of("line 5,0 5,0 5,9", seed, small).keys()
+  (top, bottom) = (small.dot_of(point(82.0, 12.0)), small.dot_of(point(92.0, 88.0)))
+  expect dots.all(((x, _)) => top.0 <= x <= bottom.0)
+  for y in top.1..=bottom.1 { expect dots.any(dot => dot.1 == y) }
+}
+
+// Whether paint that's poured at the start would stay in, without reaching the edge of the frame.
+fn is_enclosed(start: Dot, walls: Set<Dot>) -> Bool {
+  var painted = Set.of([start]), edge: List<Dot> = [start]
+  while edge.pop() is some((x, y)) {
+    if x == 0 or y == 0 or x + y > 400 { return false }
+    for next in [(x - 1, y), (x + 1, y), (x, y - 1), (x, y + 1)] {
+      if not walls.has(next) and not painted.has(next) {
+        painted.add(next)
+        edge.push(next)
+      }
+    }
+  }
+
+  true
+}
+
+test "a ring is unbroken, and a tiny one inside it is a dot" {
+  (shapes, has_dot) = each((many_sided_ring(), false), ("circle 0,0 999\ncircle 0,0 1", true))
+  sized = each(small, piped)
+  dots = flood_of(shapes, u32(each(1..=4)), sized)
+  expect is_enclosed(sized.dot_of(point(87.0, 30.0)), dots)
+
+  (x, y) = sized.dot_of(point(87.0, 50.0))
+  middle = dots.filter(dot => (dot.0 - x).abs() < 15 and (dot.1 - y).abs() < 15)
+  expect if has_dot { 1 <= middle.size <= 5 } else { middle.is_empty() }
+}
+
+fn knot_at(at: Point) -> Text { "{(4.0 * at.x).round()},{(4.0 * at.y).round()}" }
+
+test "a portrait that's traced as a drawing is accepted" (
+  animal: Animal,
+  is_smooth: Bool,
+  seed: u32,
+) {
+  shapes = animal.portrait().map(stroke => {
+    last = stroke.path.size - 1
+    parts = last.ceil_div(12)
+    knots = List.filled_by(parts + 1, part => knot_at(stroke.path[part * last / parts]))
+    clue = if stroke.ink is :outline { "clue " } else { "" }
+    "{clue}{if is_smooth { "curve" } else { "line" }} {knots.join(" ")}"
+  })
+
+  afternoon = drawing_show("name umpire\n{shapes.join("\n")}", seed)
+  expect_faithful(intended_picture(afternoon), afternoon.game)
+}
+
+test "a drawing that's one line, and longer than a portrait's lines together, is accepted" {
+  spiral = List.filled_by(400, i => {
+    (angle, radius) = (tau * F64(i) / 20.0, F64(i) / 4.0)
+    knot_at(point(110.0 + radius * angle.cos(), 110.0 + radius * angle.sin()))
+  })
+
+  expect drawing_show("name snail\ncurve {spiral.join(" ")}", u32(each(1..=3))).game.ends.size <= 5
+}
+
+type Digit = Int where 0 <= it <= 9
+type Offsets = List<(Digit, Digit)> where it.size <= 4
+
+table Scale | times: Int {
+  tiny      | 1
+  small     | 6
+  large     | 50
+}
+
+type Keyword = line | curve | circle
+
+data Doodle {
+  is_clue: Bool,
+  keyword: Keyword,
+  corner: (Digit, Digit),
+  scale: Scale,
+  offsets: Offsets,
+}
+
+type Doodles = List<Doodle> where it.size <= 6
+
+fn Doodle.text(self) -> Text {
+  knots = ([(0, 0), (1, 1)] + @offsets.map(((x, y)) => (Int(x), Int(y)))).map(((x, y)) => {
+    "{60 * @corner.0 + x * @scale.times},{60 * @corner.1 + y * @scale.times}"
+  })
+
+  parts = if @keyword is :circle {
+    "{knots[0]} {@scale.times * knots.size}"
+  } else {
+    knots.join(" ")
+  }
+
+  "{if @is_clue { "clue " } else { "" }}{@keyword.name} {parts}"
+}
+
+test "any small drawing is drawn whole, kept secret, and shown by the flood" (
+  first: Doodle,
+  others: Doodles,
+  seed: u32,
+) {
+  doodles = [Doodle { ..first, is_clue: false }] + others
+  afternoon = drawing_show("name a\n" + doodles.map(doodle => doodle.text()).join("\n"), seed)
+  expect_faithful(intended_picture(afternoon), afternoon.game, others.any(other => other.is_clue))
+  expect_secret_kept(afternoon)
+  expect dots_at(afternoon, afternoon.reveal_tick()) == dots_laid(afternoon, _ => true)
+  expect depth_in_boards(afternoon) < 2.0
 }
