@@ -5,9 +5,9 @@ import ./picture { Path, Picture, Stroke, curve, evenly_spaced, oval, spacing }
 import ./sheet { button, house_radius }
 
 // The ice left of the house. The margin leaves a stone room to line up with any stroke, even after
-// the lean.
+// the lean, and keeps the drawing clear of the ducks.
 const ice = point(button.x - house_radius, rink_width)
-const margin = point(14.0, 10.0)
+const margin = point(14.0, 12.0)
 
 // A stone would round off a turn that's sharper than this, in hundredths of a degree.
 const gentlest_corner = 3500

@@ -15,17 +15,17 @@ fn expect_bounds(strokes: [Stroke], low: Point, high: Point) {
 test "a drawing fills the ice left of the house in proportion, and is centered there" {
   (shapes, low, high) = each(
     ("line 0,5 9,5", point(14.0, 50.0), point(160.0, 50.0)),
-    ("line 5,0 5,0 5,9", point(87.0, 10.0), point(87.0, 90.0)),
-    ("curve 998,999 999,998", point(47.0, 10.0), point(127.0, 90.0)),
+    ("line 5,0 5,0 5,9", point(87.0, 12.0), point(87.0, 88.0)),
+    ("curve 998,999 999,998", point(49.0, 12.0), point(125.0, 88.0)),
     ("line 0,0 900,0\nclue line 0,0 0,90", point(14.0, 42.7), point(160.0, 57.3)),
-    ("circle 0,0 {each(1, 999)}", point(47.0, 10.0), point(127.0, 90.0)),
+    ("circle 0,0 {each(1, 999)}", point(49.0, 12.0), point(125.0, 88.0)),
   )
   expect_bounds(picture_of(shapes), low, high)
 }
 
 test "a curve's bulges count toward its size" {
   (low, high) = bounds(points_of(picture_of("curve 0,0 9,0 9,9 0,9 0,0")))
-  expect distance(low, point(47.0, 10.0)) < 0.1 and distance(high, point(127.0, 90.0)) < 0.1
+  expect distance(low, point(49.0, 12.0)) < 0.1 and distance(high, point(125.0, 88.0)) < 0.1
 }
 
 test "the boat's sides are straight giveaways, and its round sun is a clue at the upper right" {
@@ -40,7 +40,7 @@ test "the boat's sides are straight giveaways, and its round sun is a clue at th
   // The boat is about 94 high, from the top of the sun to the deepest trough.
   sun = strokes.last() else panic("it has strokes")
   expect sun.ink is :outline
-  expect sun.path.all(at => distance(at, point(140.2, 18.5)).is_near(8.5, 0.1))
+  expect sun.path.all(at => distance(at, point(137.5, 20.08)).is_near(8.08, 0.1))
 }
 
 test "a repeated point changes nothing" {
@@ -54,7 +54,7 @@ test "a corner ends a stroke exactly, however close together the points around i
   down = List.filled_by(190 / step, i => "0,{i * step}")
   across = List.filled_by(190 / step + 1, i => "{i * step},190")
   strokes = picture_of("line {down.join(" ")} {across.join(" ")}")
-  expect strokes.size == 2 and distance(strokes[1].path[0], point(47.0, 90.0)) < 0.001
+  expect strokes.size == 2 and distance(strokes[1].path[0], point(49.0, 88.0)) < 0.001
   expect strokes[0].path.last() == strokes[1].path[0]
 }
 
@@ -88,12 +88,12 @@ test "any line follows its points, in strokes that a stone can line up with" (
     [(0, 0), (1, 0)] + steps.map(((x, y)) => (x * scale.times, y * scale.times))
   })
 
-  // This frame makes the zoom 0.08, and puts 0,0 at 47,10.
+  // This frame makes the zoom 0.076, and puts 0,0 at 49,12.
   frame = "clue circle 500,500 500\n"
   text = lines.map(knots => "line " + knots.map(((x, y)) => "{x},{y}").join(" ")).join("\n")
   var wanted = List<Point>()
   for knots in lines {
-    corners = knots.map(((x, y)) => point(47.0, 10.0) + point(F64(x), F64(y)) * 0.08)
+    corners = knots.map(((x, y)) => point(49.0, 12.0) + point(F64(x), F64(y)) * 0.076)
     for i in 1..corners.size {
       for part in 0..=200 {
         wanted.push(corners[i - 1].mix(corners[i], F64(part) / 200.0))

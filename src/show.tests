@@ -196,7 +196,7 @@ test "a level line goes across the middle of the ice, and an upright one down it
   }
 
   dots = flood_of("line 5,0 5,0 5,9", seed, small).keys()
-  (top, bottom) = (small.dot_of(point(82.0, 12.0)), small.dot_of(point(92.0, 88.0)))
+  (top, bottom) = (small.dot_of(point(82.0, 14.0)), small.dot_of(point(92.0, 86.0)))
   expect dots.all(((x, _)) => top.0 <= x <= bottom.0)
   for y in top.1..=bottom.1 { expect dots.any(dot => dot.1 == y) }
 }
@@ -302,4 +302,16 @@ test "any small drawing is drawn whole, kept secret, and shown by the flood" (
   expect_secret_kept(afternoon)
   expect dots_at(afternoon, afternoon.reveal_tick()) == dots_laid(afternoon, _ => true)
   expect depth_in_boards(afternoon) < 2.0
+}
+
+// With 20 rows, the one that a duck swims in reaches farthest down the ice.
+test "no duck sits on a drawing's top left corner" {
+  sized = Stage.within(99, 27)
+  expect sized.rows == 20
+
+  corners = "name a\ncircle 0,0 1\ncircle 999,{each(520, 550)} 1"
+  afternoon = drawing_show(corners, u32(each(1..=8)), sized)
+  for tick in afternoon.reveal_tick()..afternoon.revenge_tick() by 45 {
+    expect dots_at(afternoon, tick) == dots_laid(afternoon, _ => true)
+  }
 }
