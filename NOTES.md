@@ -41,15 +41,20 @@ None.
 - A drawing has no border, and gets the usual lean and wobble. Lines that are drawn twice cost the
   stones twice. A point that's repeated at once counts toward the 400, and changes nothing else.
 - A number in a drawing is digits alone, and may start with zeros. A comment takes a whole line, and
-  needn't be UTF-8. A byte-order mark is ignored.
+  needn't be UTF-8. A byte-order mark is ignored. Any other line is faulty once it passes 64 KB
+  without its extra spaces, so that an endless file is refused. Only thousands of leading zeros
+  could make a good line that long.
+- A `line` that turns by 35 degrees or less is drawn without a break, which rounds it very slightly.
+- The commentator points out a line by how many steps of wax are wet. If a drawing goes over the
+  same small patch several times, he may speak when only a speck of it shows, or none yet.
 - The faulty line of a drawing with too many names or points is the one that goes over the limit.
   One with no name or no giveaway has no faulty line.
 - A ticket is scrambled, not encrypted. Anyone with the program can play it. It doesn't hold a
   drawing's comments.
 - A message with no words has to be guessed with its own punctuation, set apart by spaces.
 - A guess that isn't right is close if it has a whole word such as "umpire" for a portrait, "note"
-  for a message or "doodle" for a drawing, or its plural. Words aren't run together for that. A blank
-  guess isn't judged.
+  for a message or "doodle" for a drawing, or its plural. Words aren't run together for that. A
+  blank guess isn't judged.
 - At the menu, an empty line quits. Once the input ends, nothing more is asked.
 - Nothing is asked if the input is a keyboard and the output is a pipe or a file.
 - A terminal that's too small gets stills, and a note on standard error. Its size is read once.

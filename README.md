@@ -13,6 +13,7 @@ Build it with `stet build`, which writes tmp/main.
     tmp/main --seed 4           # another match, and another picture
     tmp/main --seed 4 --wax     # its replay, with each stone's wax in its own color
     tmp/main --message "Happy birthday Gran <3"
+    tmp/main --drawing boat.txt # your own picture, written as below
     tmp/main --speed 3 --no-questions
 
 It stops once for your guess, before the final stone. Afterward, type `r` for the replay, `n` for
@@ -37,14 +38,55 @@ The animation needs a terminal of at least 80 by 24 with Braille characters, and
 larger one. A pipe or a file gets the highlights as stills, in color only with `--color always`.
 Then it asks nothing, unless the answers are piped in too.
 
+## Drawing your own
+
+    cat > boat.txt <<'END'
+    # For Gran
+    name sailing boat
+    name boat
+    name yacht
+    line 20,70 120,70 105,88 35,88 20,70
+    line 70,70 70,5 112,62 70,62
+    line 64,14 30,62 64,62 64,14
+    clue curve 0,96 20,92 45,98 70,93 95,98 120,92 140,96
+    clue circle 135,14 10
+    END
+    tmp/main --drawing boat.txt --wax    # preview it
+    tmp/main --drawing boat.txt          # watch it
+    tmp/main --ticket "$(tmp/main --drawing boat.txt --seed 7 --make-ticket)"
+
+| Line | What it means |
+|-|-|
+| `name TEXT` | What it is, written like a message, with a letter or digit. Give one to three. |
+| `line X,Y X,Y ...` | Straight lines through the points, with sharp corners. |
+| `curve X,Y X,Y ...` | A smooth line through the points, or a loop if it ends where it began. |
+| `circle X,Y R` | A circle with that center and radius. |
+
+The water may show a shape early if its line starts with `clue`. The other shapes are giveaways, and
+there has to be at least one.
+
+Numbers are whole, from 0 to 999, and a radius is at least 1. X runs right and Y runs down. Use any
+scale, since the drawing is fitted to the ice left of the house. A shape that comes out too small
+leaves a dot. A line or a curve needs two different points, and a drawing has at most 400, counting
+a circle as one. Keywords may be in any case. Blank lines and lines that start with `#` are ignored.
+
+The flood announces the first name, and a guess is right if it's right for any of them. At the menu,
+`r` replays the drawing, and `n` and `m` leave it behind. Its ticket holds the whole drawing, so
+your friend needs no file.
+
+A bad drawing is refused with the number of its first faulty line. If the stones would need more
+than ten ends, it's refused as too much to draw. That depends a little on the seed. The boat takes
+one or two ends, and a portrait about three.
+
 ## How it works
 
-The picture is never put on the screen. The stones share out its strokes (src/conspiracy.stet), and
-ask their sweepers for the brushing that will get them there (src/route.stet). The sheet works out
-where they really go (src/sheet.stet), and a tape records that, with the wax (src/tape.stet). The
-show and the replay are both drawn from that tape. The water is fitted to the screen, so that it
-shows few enough dots (src/puddles.stet). No collision is scripted: a stone that's knocked off its
-line leaves the rest for another.
+The picture is never put on the screen. A drawing is read (src/drawing.stet) and cut into strokes
+(src/easel.stet), and is then a picture like any other. The stones share out its strokes
+(src/conspiracy.stet), and ask their sweepers for the brushing that will get them there
+(src/route.stet). The sheet works out where they really go (src/sheet.stet), and a tape records
+that, with the wax (src/tape.stet). The show and the replay are both drawn from that tape. The water
+is fitted to the screen, so that it shows few enough dots (src/puddles.stet). No collision is
+scripted: a stone that's knocked off its line leaves the rest for another.
 
 ## How sure it is
 
@@ -69,12 +111,16 @@ Distances are in the rink's units. It's 220 long, and a dot of an 80-column term
 - A guess isn't read until the projector has been given the whole match up to the final throw, and
   no earlier frame of that showing is drawn after it.
 - With a ticket, the replay draws no wax until a match has been played, whatever the options.
+- A drawing that's accepted has one to three names, a giveaway and at most 400 points, and its match
+  has at most ten ends. It's only put on a ticket once the stones have finished it at that seed.
+- A run that exits with 2 hasn't begun a show or made a ticket.
 - A match, its frames and its captions use no clock and no outside randomness. The compiler checks
   that one.
 
 **Checked on every run**
-- That the stones finish. One that can't keep to its line hands it to another, and the program would
-  panic after 30 ends. None of 8,000 trial matches took more than 5.
+- That the stones finish. One that can't keep to its line hands it to another, and the whole match
+  is played before its first frame. A drawing is refused after ten ends, and the program would give
+  up on a portrait or a message after 30. None of 8,000 trials of those took more than 5.
 - That the hack is clear for each throw.
 
 **Only tested,** which is where the proofs stop
@@ -82,6 +128,10 @@ Distances are in the rink's units. It's 220 long, and a dot of an 80-column term
   its picture, by the letters' shapes in src/specimen.txt. The wobble that's added afterward is only
   tested to be small. That specimen, the portraits and which of their strokes are giveaways were
   judged by eye.
+- That a drawing is read as it was written, and refused at the right line. That its strokes follow
+  its shapes, fill the ice, keep their corners and close their rings, whatever its names.
+- That the six portraits are accepted when they're traced as drawings, and that the most awkward
+  drawings that we could think of are refused within ten seconds. They take about one.
 - Which dots a step covers, and turning those into Braille. The tests count the shares again in
   whole frames, and the third in what a pipe and a terminal get.
 - That there's something to see: some lines show before the guess, and the flood shows every dot
@@ -94,7 +144,8 @@ Distances are in the rink's units. It's 220 long, and a dot of an 80-column term
 - An old ticket still plays, and four matches have the same throws and paths as before, going by
   their totals.
 - A line that the commentator points out is on the screen, and so is a duck when he announces them.
-  He does that in at least nine portrait matches in ten.
+  He does that in at least nine portrait matches in ten. The only drawing in those tests is the
+  boat.
 - The question is printed once, after the last end's result, and the next frame is the final
   stone's, in a pipe and on a terminal.
 - Which guesses are right, against a slow model of the rule above.
