@@ -1,7 +1,10 @@
 # Notes
 
 ## Open questions
-None.
+- Should Dougal say something when his hint would give the answer away? For the message "A" or ":)",
+  or a drawing named "X", there's nothing left to star, so the hint that the ticket describes would
+  break rules 3 and 6. For now his lips are sealed (rule 11). He could say just what kind of thing
+  it is.
 
 ## Rules that must always hold
 1. Every line that I see was really traveled by a stone, and the replay shows that same wax.
@@ -22,6 +25,12 @@ None.
 8. Every seed's stones travel as they do today, and tickets that I've already sent still play.
 9. No file or ticket crashes or hangs the program. A drawing that needs more than ten ends at its
    seed is refused within ten seconds, and one as detailed as a portrait is accepted.
+10. Asking for a hint never uses up my guess, and the rest of the match plays just as it would have.
+11. Dougal only gives a hint if I ask, and at most one in a match. It shows the kind of thing, the
+    answer's spaces and punctuation, and its first letter or digit. Rules 3 and 6 still hold, so he
+    won't give one whose hangman would be a right guess as it stands. That's when a message or a
+    drawing's first name has fewer than two letters and digits, or when the only letter or digit of
+    another of its names is the one that he'd fill in.
 
 ## Other rules
 - Seeds go through six portraits in turn, starting with the walrus at 1, which is the default. The
@@ -55,6 +64,10 @@ None.
 - A guess that isn't right is close if it has a whole word such as "umpire" for a portrait, "note"
   for a message or "doodle" for a drawing, or its plural. Words aren't run together for that. A
   blank guess isn't judged.
+- On a terminal, a hint takes the place of the question's first line until I answer. "Dougal's lips
+  are sealed." goes at the start of the second line, so it doesn't hide the hint. Stills print each
+  as one line, below the question.
+- A hint that Dougal wouldn't give doesn't change the verdict.
 - At the menu, an empty line quits. Once the input ends, nothing more is asked.
 - Nothing is asked if the input is a keyboard and the output is a pipe or a file.
 - A terminal that's too small gets stills, and a note on standard error. Its size is read once.
