@@ -45,16 +45,47 @@ pub fn Subject.finishing_touch(self, stone: Str) -> Text {
   }
 }
 
+// What a right guess has to say. Any of them will do.
+fn Subject.answers(self) -> List<Text> {
+  match self {
+    :portrait(animal) => [spelling(animal.name)]
+    :note(note) => [note.text]
+    :drawing(drawing) => drawing.names.map(name => name.text)
+  }
+}
+
+// What Dougal lets slip.
+pub fn Subject.hint(self) -> Text {
+  kind = match self {
+    :portrait(_) => "an animal"
+    :note(_) => "a message"
+    :drawing(_) => "a drawing"
+  }
+
+  "Dougal cracks. It's {kind}: {hangman(@answers()[0])}"
+}
+
+// Has a star for each letter and digit but the first.
+fn hangman(answer: Str) -> Text {
+  var puzzle = "", has_started = false
+  for letter in answer.chars {
+    puzzle.push_char(if has_started and is_in_word(letter) { '*' } else { letter })
+    if is_in_word(letter) { has_started = true }
+  }
+
+  puzzle
+}
+
 pub fn Subject.verdict(self, guess: Str) -> Str {
   said = spelling(guess)
-  (answers, near_misses): (List<Text>, Str) = match self {
-    :portrait(animal) => ([spelling(animal.name)], "UMPIRE REF REFEREE FACE PORTRAIT")
-    :note(note) => ([note.text], "MESSAGE NOTE LETTER WORD")
-    :drawing(drawing) => (drawing.names.map(name => name.text), "DRAWING PICTURE DOODLE")
+  near_misses = match self {
+    :portrait(_) => "UMPIRE REF REFEREE FACE PORTRAIT"
+    :note(_) => "MESSAGE NOTE LETTER WORD"
+    :drawing(_) => "DRAWING PICTURE DOODLE"
   }
 
   if said.is_blank() { return "The stones thank you for not telling." }
-  if answers.any(answer => gives_answer(said, answer)) {
+  if @answers().any(answer => gives_answer(said, answer)) {
     return "You guessed it! Agnes wants to know who talked."
   }
 
@@ -87,10 +118,12 @@ fn gives_answer(said: Str, answer: Str) -> Bool {
 
 fn mentions(text: Str, phrase: Str) -> Bool { " {text} ".contains(" {phrase} ") }
 
+fn is_in_word(letter: Char) -> Bool { letter is 'A'..='Z' | '0'..='9' }
+
 fn bare_words(text: Str) -> Text {
   var spaced = ""
   for letter in text.chars {
-    spaced.push_char(if letter is 'A'..='Z' | '0'..='9' { letter } else { ' ' })
+    spaced.push_char(if is_in_word(letter) { letter } else { ' ' })
   }
 
   spaced.words().list().join(" ")

@@ -97,3 +97,18 @@ test "any of a drawing's names is right, and a word for a drawing is close" {
   )
   expect Subject.drawing(Drawing(boat)).verdict(guess).starts_with(verdict)
 }
+
+test "a hint gives the kind of thing, and stars for all but the first letter or digit" {
+  (about, hint) = each(
+    (Subject.portrait(:walrus), "an animal: W*****"),
+    (Subject.portrait(:octopus), "an animal: O******"),
+    (Subject.portrait(:pufferfish), "an animal: P*********"),
+    (Subject.note(Message("Pub at 8?")), "a message: P** ** *?"),
+    (Subject.note(Message("Happy birthday Gran <3")), "a message: H**** ******** **** ♥"),
+    (Subject.note(Message("(it's 4 u)")), "a message: (I*'* * *)"),
+    (Subject.note(Message(" <3  90 az ")), "a message: ♥ 9* **"),
+    (Subject.note(Message("aa")), "a message: A*"),
+    (Subject.drawing(Drawing(boat)), "a drawing: S****** ****"),
+  )
+  expect about.hint() == "Dougal cracks. It's {hint}"
+}
