@@ -54,15 +54,18 @@ fn Subject.answers(self) -> List<Text> {
   }
 }
 
-// What Dougal lets slip.
-pub fn Subject.hint(self) -> Text {
+// What Dougal lets slip. It's none if that would be the secret itself, as with "A" or ":)".
+pub fn Subject.hint(self) -> Text? {
+  puzzle = hangman(@answers()[0])
+  if @answers().any(answer => gives_answer(puzzle, answer)) { return none }
+
   kind = match self {
     :portrait(_) => "an animal"
     :note(_) => "a message"
     :drawing(_) => "a drawing"
   }
 
-  "Dougal cracks. It's {kind}: {hangman(@answers()[0])}"
+  "Dougal cracks. It's {kind}: {puzzle}"
 }
 
 // Has a star for each letter and digit but the first.
