@@ -45,6 +45,11 @@ pub fn Projector.prompt(self, backdrop: Canvas, captions: Captions) {
   }
 }
 
+// Like `prompt`, but stills keep their old captions in view, so they only get the line that's new.
+pub fn Projector.reply(self, backdrop: Canvas, captions: Captions, new_line: Str) {
+  if @is_animated { @project((backdrop, captions)) } else { Console.print(new_line) }
+}
+
 pub fn Projector.project(self, take frame: (Canvas, Captions)) {
   lines = captioned(@stage, frame.0, frame.1).lines(@has_color)
   if @is_animated {

@@ -79,7 +79,7 @@ fn hangman(answer: Str) -> Text {
   puzzle
 }
 
-pub fn Subject.verdict(self, guess: Str) -> Str {
+pub fn Subject.verdict(self, guess: Str, had_hint: Bool = false) -> Str {
   said = spelling(guess)
   near_misses = match self {
     :portrait(_) => "UMPIRE REF REFEREE FACE PORTRAIT"
@@ -89,6 +89,7 @@ pub fn Subject.verdict(self, guess: Str) -> Str {
 
   if said.is_blank() { return "The stones thank you for not telling." }
   if @answers().any(answer => gives_answer(said, answer)) {
+    if had_hint { return "You guessed it! Agnes knows exactly who talked." }
     return "You guessed it! Agnes wants to know who talked."
   }
 

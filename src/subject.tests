@@ -147,3 +147,10 @@ test "a message has a hint just when there's a letter or digit to hide, and it s
     expect note.text.starts_with(puzzle.cut('*').0)
   }
 }
+
+test "a hint changes the verdict on a right guess, and no other" {
+  about = Subject.portrait(:owl)
+  expect about.verdict("owl", had_hint: true) == "You guessed it! Agnes knows exactly who talked."
+  guess = each("", "the umpire", "a hat")
+  expect about.verdict(guess, had_hint: true) == about.verdict(guess)
+}

@@ -1,10 +1,12 @@
 // Takes a spectator through the afternoon: the match, a guess, and what to watch next.
 import io
+import ./canvas { Canvas }
 import ./message { Message }
 import ./projector { Projector, Reel }
 import ./replay
 import ./script { Captions, Script }
 import ./show { Show }
+import ./subject { Subject }
 import ./surface
 
 // `input` is none if the spectator isn't to be asked anything, or has no more to say.
@@ -12,8 +14,10 @@ pub data Usher { projector: Projector, input: io.Reader? }
 
 const guess_prompt = Captions {
   narration: "One stone to go. Those lines can't be an accident. What are they drawing?",
-  aside: "Type a guess, or just press Enter.",
+  aside: "Type a guess, or hint, or just press Enter.",
 }
+
+const no_hint = "Dougal's lips are sealed."
 
 const menu = "Type r (replay with the wax), n (next match), m and a message, or q (quit)."
 
@@ -93,13 +97,34 @@ fn Usher.play_match(edit self, show: Show) -> Text {
   build_up = Reel { from: 0, to: pause, ticks_per_frame: 4, highlights: script.highlights() }
   @projector.run(build_up, tick => (show.frame(tick), script.captions(tick)))
 
-  if @input is not none { @projector.project((show.frame(pause), guess_prompt)) }
-  guess = @read_line() else ""
+  (guess, had_hint) = @ask_for_guess(show.frame(pause), show.subject)
 
   finale = Reel { ..build_up, from: pause + 1, to: show.last_tick(), ticks_per_frame: 3 }
   @projector.run(finale, tick => (show.frame(tick), script.captions(tick)))
-  "That was match {show.seed}. {show.subject.verdict(guess)}"
+  "That was match {show.seed}. {show.subject.verdict(guess, had_hint)}"
 }
+
+// Returns the guess, which is blank if there's none, and whether Dougal gave a hint before it.
+fn Usher.ask_for_guess(edit self, backdrop: Canvas, about: Subject) -> (Text, Bool) {
+  var captions = guess_prompt, had_hint = false
+  if @input is not none { @projector.project((backdrop, captions)) }
+  loop {
+    line = @read_line() else ""
+    if not asks_for_hint(line) { return (line, had_hint) }
+
+    if not had_hint and about.hint() is some(hint) {
+      had_hint = true
+      captions.narration = hint
+      @projector.reply(backdrop, captions, hint)
+    } else {
+      // This goes on the second line, so that a hint stays on the first.
+      refusal = Captions { ..captions, aside: "{no_hint} {captions.aside}" }
+      @projector.reply(backdrop, refusal, no_hint)
+    }
+  }
+}
+
+fn asks_for_hint(line: Str) -> Bool { line.trim().equals_no_case_ascii("hint") }
 
 fn Usher.play_replay(self, show: Show) -> Text {
   game = show.game
