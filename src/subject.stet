@@ -70,8 +70,13 @@ pub fn Subject.hint(self) -> Text? {
 
 // Has a star for each letter and digit but the first.
 fn hangman(answer: Str) -> Text {
+  claim result.char_list().count(shown => shown is 'A'..='Z' | '0'..='9') <= 1
+
   var puzzle = "", has_started = false
   for letter in answer.chars {
+    invariant puzzle.char_list().count(shown => shown is 'A'..='Z' | '0'..='9')
+      <= if has_started { 1 } else { 0 }
+
     puzzle.push_char(if has_started and is_in_word(letter) { '*' } else { letter })
     if is_in_word(letter) { has_started = true }
   }

@@ -78,7 +78,12 @@ fn Usher.ask_what_next(edit self, show: Show, was_replay: Bool, remark: Str) -> 
 // Returns what to say about the spectator's guess.
 fn Usher.play_match(edit self, show: Show) -> Text {
   // The guess comes before any frame of the final stone, and the replay's wax stays out of it.
-  claim before Show.frame(_, tick) { tick < show.game.final_throw_tick or Usher.read_line called }
+  // A line that asks for a hint doesn't count.
+  claim before Show.frame(_, tick) {
+    tick < show.game.final_throw_tick
+      or (last Usher.read_line returned line and not asks_for_hint(line else ""))
+  }
+
   claim never uses surface.draw_mark
 
   // It comes no sooner than it has to: all that leads up to that stone is played first.
@@ -90,6 +95,20 @@ fn Usher.play_match(edit self, show: Show) -> Text {
     any Projector.run(_, reel) returned _ {
       reel.from == 0 and reel.to + 1 == show.game.final_throw_tick
     }
+  }
+
+  // Dougal has to be asked, and he cracks only once.
+  claim before Subject.hint {
+    last Usher.read_line returned some(line) and asks_for_hint(line)
+  }
+
+  claim before Subject.hint { Subject.hint never returned some(_) }
+
+  // What's judged is the line that closed the question, and Agnes knows whether he cracked.
+  claim before Subject.verdict(_, judged, was_helped) {
+    last Usher.read_line returned line
+      and judged == (line else "")
+      and was_helped == (Subject.hint returned some(_))
   }
 
   script = Script(show)
