@@ -23,6 +23,12 @@ grep -q 'You guessed wrong' noise.txt
 { yes W | head -n 1000000 | tr '\n' ' '; echo X; } | "$PROGRAM" --message "${longest#W}X" > long.txt
 grep -q 'You guessed it' long.txt
 
+# However often Dougal is asked, he cracks once, and the guess is still to come.
+{ yes hint | head -n 100000; echo $longest; } | "$PROGRAM" --ticket "$ticket" > nagged.txt
+test "$(grep -c '^Dougal cracks.*: W\*\{35\}$' nagged.txt)" = 1
+test "$(grep -c 'lips are sealed' nagged.txt)" = 99999
+grep -q 'Agnes knows exactly who talked' nagged.txt
+
 status=0
 "$PROGRAM" --message "${longest}W" 2> refused.txt || status=$?
 test $status = 2
