@@ -24,6 +24,15 @@ animal's name or the message's words run together, whatever the case. A word is 
 digits. So "a puffer fish" is right for a pufferfish, and "its ok" for "it's ok". Plurals, synonyms
 and misspellings are wrong: "owls" won't do for an owl.
 
+If you've nothing to go on, type `hint` at the question. That doesn't use up your guess. Dougal says
+what kind of thing it is, with a star for each of the answer's letters and digits but the first:
+
+    Dougal cracks. It's a message: P** ** *?
+
+He gives one hint in a match, and a friend with a ticket can ask too. For a drawing, it's about the
+first name. His lips are sealed if the hint would give the answer away, as for the message "A" or
+":)". To guess that the answer is "hint", type "a hint".
+
 To smuggle a message to a friend, send them a ticket, which doesn't show what it says:
 
     ticket=$(tmp/main --message "Pub at 8?" --make-ticket)
@@ -110,6 +119,9 @@ Distances are in the rink's units. It's 220 long, and a dot of an 80-column term
   drawn until the program has tried to read a guess, if it's asking for one.
 - A guess isn't read until the projector has been given the whole match up to the final throw, and
   no earlier frame of that showing is drawn after it.
+- A line that asks for a hint is never judged as the guess, and doesn't let the final stone go. A
+  hint is only made after such a line, and at most once in a match. Its hangman shows at most one
+  letter or digit. The verdict is told truly whether there was one.
 - With a ticket, the replay draws no wax until a match has been played, whatever the options.
 - A drawing that's accepted has one to three names, a giveaway and at most 400 points, and its match
   has at most ten ends. It's only put on a ticket once the stones have finished it at that seed.
@@ -146,8 +158,11 @@ Distances are in the rink's units. It's 220 long, and a dot of an 80-column term
 - A line that the commentator points out is on the screen, and so is a duck when he announces them.
   He does that in at least nine portrait matches in ten. The only drawing in those tests is the
   boat.
-- The question is printed once, after the last end's result, and the next frame is the final
-  stone's, in a pipe and on a terminal.
+- The question is printed once, after the last end's result, and the next frame after the guess is
+  the final stone's, in a pipe and on a terminal.
+- Which lines ask for a hint, what it says, and that there's none if it would give the answer away.
+  That it's printed once and stays on a terminal, and that asking changes nothing else but what
+  Agnes says about a right guess.
 - Which guesses are right, against a slow model of the rule above.
 - How fast a stone is thrown, curls and slows, and so that its steps are too short to be jumps.
   Sweepers don't jump either, a knock keeps momentum and energy, and the boards keep the stones in.
