@@ -102,30 +102,35 @@ scripted: a stone that's knocked off its line leaves the rest for another.
 Distances are in the rink's units. It's 220 long, and a dot of an 80-column terminal is about 1.5.
 
 **Proved**
+
+The proofs stop short of the printing. That your screen shows what they describe is only tested.
+
 - A stone enters at the hack when it's thrown, moves only as far as its speed takes it, and leaves
   only when it's at rest. Its course changes only by its curl, by a broom that's within reach, or by
   a collision.
 - A knock takes two stones that touch and are closing, and trades their speeds along the line
   between them. The boards mirror a stone that's heading into them. Mere touching changes nothing.
   These laws are in src/laws.stet.
-- Every bit of wax on the tape is one step that a stone took, before the last throw. Every dot that
-  the replay draws is from such a step, and one that has already been taken.
-- In a finished match, both ends of every step of wax are within 1.5 of the picture that the stones
-  were given, and every point of that picture is within 1.5 of the wax. That holds for giveaways and
-  for other lines separately, so neither can pass for the other (src/likeness.stet).
-- Every dot that a frame of the match draws belongs to the tape's wax. The frames before the final
-  throw, taken together, draw at most a third of the wax's dots, and at most a twentieth of the
-  giveaways' dots, on a stage of any size. Each keeps the same shares in steps. No later frame is
-  drawn until the program has tried to read a guess, if it's asking for one.
-- A guess isn't read until the projector has been given the whole match up to the final throw, and
-  no earlier frame of that showing is drawn after it.
-- A line that asks for a hint is never judged as the guess, and doesn't let the final stone go. A
-  hint is only made after such a line, and at most once in a match. Its hangman shows at most one
-  letter or digit. The verdict is told truly whether there was one.
+- Every bit of wax is one step that a stone took, before the final throw. The match and the replay
+  draw no other dots, and the replay draws none before its step is taken.
+- A finished match has no gap and no stray wax over 1.5, measured between the ends of the steps and
+  the picture that the stones were given. A giveaway can't pass for another line, or the other way
+  round. Making that picture from your message or drawing is only tested.
+- The frames before the final throw, taken together, show at most a third of the wax's dots and a
+  twentieth of the giveaways' dots, at any size. The thaw keeps to the same shares of the stones'
+  steps, but the frames are only proved to keep them in dots.
+- A match plays up to the final throw before it reads your guess, though a line that you typed
+  earlier still counts. If it's asking, the final stone then waits for a line that doesn't ask for a
+  hint, or for the input to end. That nothing outside the match, such as the menu, shows the flood
+  sooner is only tested.
+- Dougal gives a hint only when he's asked, and at most once in a match. The verdict is told truly
+  whether he did. That his hint shows just one letter or digit, and that `hint` is never judged as
+  your guess, are only tested.
 - With a ticket, the replay draws no wax until a match has been played, whatever the options.
-- A drawing that's accepted has one to three names, a giveaway and at most 400 points, and its match
-  has at most ten ends. It's only put on a ticket once the stones have finished it at that seed.
-- A run that exits with 2 hasn't begun a show or made a ticket.
+- A drawing that's accepted has one to three names, a giveaway and at most 400 points, though
+  counting the points is only tested. Its match has at most ten ends. It's only put on a ticket once
+  the stones have finished it at that seed.
+- A refusal, which exits with 2, comes before any match, replay or ticket.
 - A match, its frames and its captions use no clock and no outside randomness. The compiler checks
   that one.
 
@@ -146,8 +151,9 @@ Distances are in the rink's units. It's 220 long, and a dot of an 80-column term
   drawings that we could think of are refused within ten seconds. They take about one.
 - Which dots a step covers, and turning those into Braille. The tests count the shares again in
   whole frames, and the third in what a pipe and a terminal get.
-- That there's something to see: some lines show before the guess, and the flood shows every dot
-  that no duck or stone is sitting on. That the thaw lets go of all the wax by then is proved.
+- That there's something to see: some lines of a portrait or the boat show before the guess, though
+  another drawing may show none. The flood shows every dot that no duck or stone is sitting on. That
+  the thaw lets go of all the wax by then is proved.
 - A frame's wax has water behind it and has already been laid. The replay ends with the same dots as
   the flood.
 - The captions and the scenery give nothing away before the flood.
