@@ -52,3 +52,54 @@ Ordinary shapes get it too, with no warning:
 I also tried three other gaps that the notes name, and saw no harm: the island's outline, a
 twentieth of a long message, and the hint that's held back. A stream of comments that never ends
 (`yes '# x' | tmp/main -d /dev/stdin`) is read without end, but no real file is one.
+
+## 2027-01-07, a second look, at a883617
+
+Tried, with the built program, where the first review didn't look:
+- The animation under Ctrl-C, other signals, a pause, stray keys, a resize, and several settings of
+  `TERM` and `NO_COLOR`. No interruption showed the picture early.
+- 600 sessions against the build from before hints, and 400 of them against the one from before
+  drawings. Only the question's second line differed. 400 tickets played just as their messages and
+  drawings did.
+- 4,500 matches as stills at four sizes, comparing the scoreboard with the captions, and the flood
+  with the replay. They agreed, but for a few dots behind a duck or a stone.
+- The floods of all six portraits, 12 messages and 24 everyday drawings, by eye. None of those
+  drawings was refused at any of 300 seeds.
+- 20,000 runs of messages that repeat one character, and of sparse drawings that reach the ice's
+  corners, at random seeds. None crashed, hung or was refused.
+
+### Bugs
+
+The first review's `curve` bug is still open, since no code has changed. There's one more.
+
+**2. A key pressed during the animation is wiped from the screen, but still spoils my guess.**
+Run `tmp/main` on a terminal of 80 by 24. A few seconds in, press `q` once, without Enter, as anyone
+might who wants to leave. Nothing seems to happen. At the question, type `hint` and Enter. The
+screen has `hint` alone:
+
+     One stone to go. Those lines can't be an accident. What are they drawing?
+     Type a guess, or hint, or just press Enter.
+    hint
+
+Dougal should crack, and the question should stay open. The ticket says so for `hint` alone at the
+question, and rule 10 of NOTES.md says that asking never uses up my guess. But there's no hint, the
+final stone is thrown, and the verdict is "You guessed wrong, but so did the ducks."
+
+A right guess is lost in the same way. Press the right arrow during the animation, and type `walrus`
+at the question, and it's "You guessed wrong". Without that key, it's "You guessed it!"
+
+This isn't the first review's stray Enter, which README.md covers as a line that was typed earlier.
+Here the match does stop and ask, and nothing on the screen shows that the line has already begun.
+
+### For the owner to decide
+
+- **The picture is scrambled if the window shrinks during a match.** NOTES.md says that the size is
+  read once. Going from 160 by 48 to 80 by 24, every row wraps and the top scrolls away, right
+  through to the flood and the menu. A terminal of 80 by 24 that reports no size, as a serial
+  console may, gets that from the start, with no note. Try `stty rows 0 cols 0; tmp/main`.
+- **The animation paints over what was on the screen.** I made a ticket and then watched a match in
+  the same tmux window, and the ticket was gone, from the scrollback too. It can be made again.
+- **Giving up can count as a right guess.** "no idea" gets "You guessed it!" for the message "No!",
+  and so does "a walrus" for "A+". That follows README.md's rule.
+- **`-m=hi` smuggles "=HI",** though `--message=hi` means "HI". With `--make-ticket` the sender
+  never sees that.
