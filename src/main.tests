@@ -506,3 +506,63 @@ test "on a terminal, the longest hint stays under the same picture until I answe
     expect process.wait_for_exit(1s) == 0
   })
 }
+
+// Starts the walrus on a terminal, and presses these keys during its first end.
+fn fidget(keys: Str) -> HostProcess {
+  process = start_command("--speed 20", has_terminal: true)
+  expect process.wait_for_exit(600ms) is none
+  expect process.terminal_output().contains("Good afternoon")
+  expect not process.terminal_output().contains("End 1:")
+  process.type_text(keys)
+  process
+}
+
+// Types a line once the program is waiting, and returns the first caption when it waits again.
+fn answer(process: HostProcess, line: Str) -> Text {
+  expect process.wait_for_exit(1m) is none
+  process.type_text("{line}\n")
+  screen(process)[21].trim()
+}
+
+test "a key that's pressed during the match spoils neither the hint nor the guess" with scenarios {
+  with_program(() => {
+    hinted = fidget("q")
+    expect answer(hinted, "hint") == "Dougal cracks. It's an animal: W*****"
+    expect answer(hinted, "walrus").ends_with("You guessed it! Agnes knows exactly who talked.")
+
+    unaided = fidget("\u{1b}[C")
+    expect answer(unaided, "walrus").ends_with("You guessed it! Agnes wants to know who talked.")
+  })
+}
+
+test "lines that are typed during the match answer nothing, though piped ones do" with scenarios {
+  with_program(() => {
+    process = fidget("owl\n\n")
+    expect screen(process)[21].contains("What are they drawing?")
+    expect answer(process, "walrus").contains("You guessed it!")
+
+    from_pipe = start_command("--speed 20", piped_input: "owl\n\n".bytes, has_terminal: true)
+    expect from_pipe.wait_for_exit(1m) == 0
+    expect from_pipe.terminal_output().contains("You guessed wrong")
+  })
+}
+
+test "keys that are pressed during the flood or the replay don't answer the menu" with scenarios {
+  with_program(() => {
+    process = fidget("")
+    for (line, stray, caption) in [
+      ("walrus", "\nx", "You guessed it!"),
+      ("r", "x", "The umpire has asked to keep the tape."),
+    ] {
+      expect process.wait_for_exit(1m) is none
+      process.type_text("{line}\n")
+      expect process.wait_for_exit(200ms) is none
+      expect not process.terminal_output().contains(caption)
+      process.type_text(stray)
+      expect screen(process)[21].contains(caption)
+    }
+
+    process.type_text("q\n")
+    expect process.wait_for_exit(1s) == 0
+  })
+}
