@@ -566,3 +566,51 @@ test "keys that are pressed during the flood or the replay don't answer the menu
     expect process.wait_for_exit(1s) == 0
   })
 }
+
+table Key   | typed: Str {
+  untouched | ""
+  letter    | "x"
+  enter     | "\n"
+  arrow     | "\u{1b}[C"
+  quit      | "q\n"
+  hint      | "hint\n"
+  paste     | "owl\n\nn\nwal"
+}
+
+type Keys = List<Key> where 1 <= it.size <= 6
+type Tenths = Int where 1 <= it <= 9
+
+test "nothing that's typed while anything is playing answers the question or the menu" (
+  keys: Keys,
+  gap: Tenths,
+  starts_with_replay: Bool,
+) with scenarios {
+  turns = [
+    ("What are they drawing?", "i"),
+    ("You guessed it!", "r"),
+    ("asked to keep the tape", "m hi"),
+    ("What are they drawing?", "hi"),
+    ("You guessed it!", "q"),
+  ]
+  (options, first_turn) = if starts_with_replay { ("--wax", 2) } else { ("", 0) }
+  with_program(() => {
+    process = start_command("-m i --speed 20 --color off {options}", has_terminal: true)
+    var pressed = 0
+    for (prompt, line) in turns[first_turn..] {
+      seen = process.terminal_output().size
+      while not process.terminal_output()[seen..].contains("Type ") {
+        process.type_text(keys[pressed % keys.size].typed)
+        pressed += 1
+        expect process.wait_for_exit(100ms * gap) is none and pressed < 1000
+      }
+
+      // It's still waiting at its first prompt a minute later, and the line gets the usual answer.
+      expect screen(process)[21].contains(prompt)
+      expect process.terminal_output()[seen..].count("Type ") == 1
+      process.type_text("{line}\n")
+      _ = process.wait_for_exit(10ms)
+    }
+
+    expect process.wait_for_exit(1s) == 0
+  })
+}
