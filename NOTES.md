@@ -31,6 +31,8 @@
     won't give one whose hangman would be a right guess as it stands. That's when a message or a
     drawing's first name has fewer than two letters and digits, or when the only letter or digit of
     another of its names is the one that he'd fill in.
+12. At the keyboard, nothing that I type during a match, its flood or a replay answers the question
+    or the menu. Ctrl-C still stops the program at once, and leaves my terminal as it was.
 
 ## Other rules
 - Seeds go through six portraits in turn, starting with the walrus at 1, which is the default. The
@@ -68,6 +70,8 @@
   are sealed." goes at the start of the second line, so it doesn't hide the hint. Stills print each
   as one line, below the question.
 - A hint that Dougal wouldn't give doesn't change the verdict.
+- Typing ahead counts for nothing on a terminal that gets stills, too. If a paste is still arriving
+  when the question or the menu is due, they wait for it to end.
 - At the menu, an empty line quits. Once the input ends, nothing more is asked.
 - Nothing is asked if the input is a keyboard and the output is a pipe or a file.
 - A terminal that's too small gets stills, and a note on standard error. Its size is read once.

@@ -17,7 +17,8 @@ Build it with `stet build`, which writes tmp/main.
     tmp/main --speed 3 --no-questions
 
 It stops once for your guess, before the final stone. Afterward, type `r` for the replay, `n` for
-the next match, `m` and a message to have that drawn, or `q`.
+the next match, `m` and a message to have that drawn, or `q`. Keys that you press while something is
+playing count for nothing, except for Ctrl-C. Answers from a pipe or a file are taken in order.
 
 A guess is right if one or more of its whole words in a row, run together, are the same as the
 animal's name or the message's words run together, whatever the case. A word is a run of A to Z and
@@ -119,10 +120,9 @@ The proofs stop short of the printing. That your screen shows what they describe
 - The frames before the final throw, taken together, show at most a third of the wax's dots and a
   twentieth of the giveaways' dots, at any size. The thaw keeps to the same shares of the stones'
   steps, but the frames are only proved to keep them in dots.
-- A match plays up to the final throw before it reads your guess, though a line that you typed
-  earlier still counts. If it's asking, the final stone then waits for a line that doesn't ask for a
-  hint, or for the input to end. That nothing outside the match, such as the menu, shows the flood
-  sooner is only tested.
+- A match plays up to the final throw before it reads your guess. If it's asking, the final stone
+  then waits for a line that doesn't ask for a hint, or for the input to end. That nothing outside
+  the match, such as the menu, shows the flood sooner is only tested.
 - Dougal gives a hint only when he's asked, and at most once in a match. The verdict is told truly
   whether he did. That his hint shows just one letter or digit, and that `hint` is never judged as
   your guess, are only tested.
@@ -166,6 +166,8 @@ The proofs stop short of the printing. That your screen shows what they describe
   boat.
 - The question is printed once, after the last end's result, and the next frame after the guess is
   the final stone's, in a pipe and on a terminal.
+- Keys that are pressed while something is playing answer neither the question nor the menu, and
+  Ctrl-C leaves the terminal as it was. test/keyboard.py tries that on a real one, and needs Python.
 - Which lines ask for a hint, what it says, and that there's none if it would give the answer away.
   That it's printed once and stays on a terminal, and that asking changes nothing else but what
   Agnes says about a right guess.

@@ -125,7 +125,8 @@ test "a friend with a ticket sees a third at most before the guess, on a termina
   with_program(() => {
     code = run_command("-m zebra --make-ticket").stdout.trim()
     process = start_command("-t {code} --speed 20", has_terminal: true)
-    process.type_text("a horse\nq\n")
+    expect answer(process, "a horse").contains("You guessed wrong")
+    process.type_text("q\n")
     expect process.wait_for_exit(1m) == 0
     expect_a_surprise(process.terminal_output().split_text("\u{1b}[H").list())
   })
@@ -612,5 +613,20 @@ test "nothing that's typed while anything is playing answers the question or the
     }
 
     expect process.wait_for_exit(1s) == 0
+  })
+}
+
+test "Ctrl-C stops the program even while a long paste is being thrown away" with scenarios {
+  with_program(() => {
+    process = fidget("")
+    for _ in 0..1000 {
+      process.type_text("x")
+      expect process.wait_for_exit(5ms) is none
+    }
+
+    process.type_text("\u{3}")
+    expect process.wait_for_exit(1ms) == 130
+    expect process.terminal_output().contains("End 2:")
+    expect not process.terminal_output().contains("One stone to go")
   })
 }

@@ -1,6 +1,7 @@
 // Takes a spectator through the afternoon: the match, a guess, and what to watch next.
 import io
 import ./canvas { Canvas }
+import ./keyboard
 import ./message { Message }
 import ./projector { Projector, Reel }
 import ./replay
@@ -114,12 +115,12 @@ fn Usher.play_match(edit self, show: Show) -> Text {
   script = Script(show)
   pause = show.game.final_throw_tick - 1
   build_up = Reel { from: 0, to: pause, ticks_per_frame: 4, highlights: script.highlights() }
-  @projector.run(build_up, tick => (show.frame(tick), script.captions(tick)))
+  @play(build_up, tick => (show.frame(tick), script.captions(tick)))
 
   (guess, had_hint) = @ask_for_guess(show.frame(pause), show.subject)
 
   finale = Reel { ..build_up, from: pause + 1, to: show.last_tick(), ticks_per_frame: 3 }
-  @projector.run(finale, tick => (show.frame(tick), script.captions(tick)))
+  @play(finale, tick => (show.frame(tick), script.captions(tick)))
   "That was match {show.seed}. {show.subject.verdict(guess, had_hint)}"
 }
 
@@ -145,8 +146,8 @@ fn Usher.ask_for_guess(edit self, backdrop: Canvas, about: Subject) -> (Text, Bo
 
 fn asks_for_hint(line: Str) -> Bool { line.trim().equals_no_case_ascii("hint") }
 
-fn Usher.play_replay(self, show: Show) -> Text {
-  game = show.game
+fn Usher.play_replay(edit self, show: Show) -> Text {
+  (game, stage) = (show.game, @projector.stage)
   reel = Reel {
     from: game.ends[0].first_tick,
     to: game.tape.last_tick(),
@@ -154,11 +155,14 @@ fn Usher.play_replay(self, show: Show) -> Text {
     highlights: replay.highlights(game),
   }
 
-  @projector.run(
-    reel,
-    tick => (replay.frame(game, @projector.stage, tick), replay.captions(game, tick)),
-  )
+  @play(reel, tick => (replay.frame(game, stage, tick), replay.captions(game, tick)))
   "Every line was a stone's own path. The umpire has asked to keep the tape."
+}
+
+// What's typed at the keyboard meanwhile counts for nothing.
+fn Usher.play(edit self, reel: Reel, draw: fn(Size) -> (Canvas, Captions)) {
+  @projector.run(reel, draw)
+  if edit @input is some(reader) { keyboard.forget_typing(edit reader) }
 }
 
 fn Usher.read_line(edit self) -> Text? {

@@ -2,6 +2,7 @@
 # Watches the walrus on a real terminal, which holds back a half-typed line and makes a signal of
 # Ctrl-C.
 import fcntl, os, select, signal, struct, subprocess, termios, time
+from concurrent.futures import ThreadPoolExecutor
 
 QUESTION, MENU = "What are they drawing?", "Type r (replay"
 
@@ -55,8 +56,7 @@ class Spectator:
         assert termios.tcgetattr(self.terminal) == self.settings
 
 
-# A letter, an arrow, whole lines, Ctrl-D, and more than a terminal's line can hold.
-for stray in ["q", "\x1b[C", "owl\r\r", "\x04", "owl\r" * 1500 + "x"]:
+def fidget(stray):
     with Spectator() as me:
         me.types(stray, after="Good afternoon")
         me.types("hint\r", after=QUESTION)
@@ -67,18 +67,18 @@ for stray in ["q", "\x1b[C", "owl\r\r", "\x04", "owl\r" * 1500 + "x"]:
         me.types("q\r", after=MENU)
         me.leaves_with(0)
 
-# Ctrl-C stops it there and then: in the match, at the question and in the flood.
-with Spectator() as me:
-    me.types("\x03", after="Good afternoon")
-    me.leaves_with(-signal.SIGINT)
-    assert QUESTION.encode() not in me.unread
 
-with Spectator() as me:
-    me.types("\x03", after=QUESTION)
-    me.leaves_with(-signal.SIGINT)
+def interrupt(caption):
+    with Spectator() as me:
+        if caption == "The final stone.":
+            me.types("walrus\r", after=QUESTION)
+        me.types("\x03", after=caption)
+        me.leaves_with(-signal.SIGINT)
+        assert QUESTION.encode() not in me.unread and MENU.encode() not in me.unread
 
-with Spectator() as me:
-    me.types("walrus\r", after=QUESTION)
-    me.types("\x03", after="The final stone.")
-    me.leaves_with(-signal.SIGINT)
-    assert MENU.encode() not in me.unread
+
+with ThreadPoolExecutor(8) as pool:
+    # A letter, an arrow, whole lines, Ctrl-D, and more than a terminal holds at once.
+    strays = pool.map(fidget, ["q", "\x1b[C", "owl\r\r", "\x04", "owl\r" * 1500 + "x"])
+    stops = pool.map(interrupt, ["Good afternoon", QUESTION, "The final stone."])
+    list(strays), list(stops)
