@@ -108,3 +108,53 @@ test "any line follows its points, in strokes that a stone can line up with" (
   var rng = random.new(seed)
   expect hand_drawn(strokes, edit rng).all(stroke => stroke.path.size >= 2)
 }
+
+// The line that a curve's strokes are cut from, in the drawing's own units.
+fn curve_of(knots: Str) -> Path {
+  path_of(Drawing("name test\ncurve {knots}").shapes[0].figure)
+}
+
+// Where a path goes through itself.
+fn crossings(path: [Point]) -> List<Point> {
+  var found = List<Point>()
+  for i in 1..path.size {
+    for j in i + 2..path.size {
+      (step, other, gap) = (path[i] - path[i - 1], path[j] - path[j - 1], path[j - 1] - path[i - 1])
+      if step.cross(other).abs() < 1e-12 or (i == 1 and path[j] == path[0]) { continue }
+      (along, along_other) =
+        (gap.cross(other) / step.cross(other), gap.cross(step) / step.cross(other))
+      if -1e-9 <= along <= 1.0 + 1e-9 and -1e-9 <= along_other <= 1.0 + 1e-9 {
+        at = path[i - 1] + step * along
+        if found.all(known => distance(known, at) > 0.001) { found.push(at) }
+      }
+    }
+  }
+
+  found
+}
+
+test "an arch or a hill rises to one top and falls again" {
+  path = curve_of(each("0,100 100,0 101,0 200,100", "0,100 95,0 105,0 200,100"))
+  top = path.find_min_by(at => at.y) else panic("it has points")
+  for i in 1..path.size {
+    expect path[i].x > path[i - 1].x and (path[i].y < path[i - 1].y) == (i <= top)
+  }
+}
+
+test "a box with rounded corners is one ring, with nothing sticking out" {
+  path = curve_of("10,0 190,0 200,10 200,90 190,100 10,100 0,90 0,10 10,0")
+  expect path.first() == path.last() and crossings(path).is_empty()
+
+  // It only ever turns right, and never sharply.
+  headings = List.filled_by(path.size - 1, i => heading_of(path[i + 1] - path[i]))
+  for i, heading in headings {
+    expect 0 <= turn_between(heading, headings[(i + 1) % headings.size]) < 1000
+  }
+
+  expect path.all(at => -8.0 < at.x < 208.0 and -8.0 < at.y < 108.0)
+}
+
+test "a figure of eight crosses itself once, in the middle" {
+  [middle] = crossings(curve_of("0,0 100,60 100,0 0,60 0,0")) else panic("it crosses once")
+  expect distance(middle, point(50.0, 30.0)) < 0.001
+}

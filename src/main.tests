@@ -630,3 +630,18 @@ test "Ctrl-C stops the program even while a long paste is being thrown away" wit
     expect not process.terminal_output().contains("One stone to go")
   })
 }
+
+test "a hill's old ticket plays a hill with no knob on it" with scenarios {
+  with_program(() => {
+    code = "qee3wmddqn34yb76ajcahvmgt4zhuacz3aq3svegq7nu4rnvpjtzfjst3widq6ywcwsocrohdpbxhxy"
+    stills = printed("--ticket {code}", "").split_text("\n\n").list()
+    flood = stills.first_where(still => still.contains("for you: HILL")) else panic("it tells")
+    dots = dots_in(flood.lines().map(line => Text(line)))
+
+    // The line is only met once on the way down any column.
+    expect dots.size > 100
+    for (x, y) in dots {
+      expect dots.has((x, y + 1)) or not dots.any(dot => dot.0 == x and dot.1 > y)
+    }
+  })
+}
