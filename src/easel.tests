@@ -158,3 +158,61 @@ test "a figure of eight crosses itself once, in the middle" {
   [middle] = crossings(curve_of("0,0 100,60 100,0 0,60 0,0")) else panic("it crosses once")
   expect distance(middle, point(50.0, 30.0)) < 0.001
 }
+
+type Strides = List<(Step, Step, Scale)> where 2 <= it.size <= 9
+
+// A ramble's points are any distance apart, from one unit to hundreds.
+fn ramble(strides: Strides, is_loop: Bool) -> Path {
+  var knots: Path = [point(499.0, 500.0), point(500.0, 500.0)], x = 500, y = 500
+  for (across, down, scale) in strides {
+    x = (x + (across - 4) * scale.times).floor_mod(1000)
+    y = (y + (down - 4) * scale.times).floor_mod(1000)
+    knots.push(point(F64(x), F64(y)))
+  }
+
+  if is_loop { knots.push(knots[0]) }
+  knots.dedup()
+  knots
+}
+
+fn curve_through(knots: [Point]) -> Path { curve_of(knots.map(at => "{at.x},{at.y}").join(" ")) }
+
+test "any curve visits its points in order, and never doubles back between two" (
+  strides: Strides,
+  is_loop: Bool,
+) {
+  knots = ramble(strides, is_loop)
+  path = curve_through(knots)
+  expect path[0] == knots[0]
+
+  var reached = 0
+  for i in 1..path.size {
+    way = knots[reached + 1] - knots[reached]
+    expect (path[i] - path[i - 1]).dot(way) > 0.0
+
+    // Nor does it go far out of its way.
+    expect (path[i] - knots[reached]).cross(way).abs() <= way.length_squared() / 4.0
+    if distance(path[i], knots[reached + 1]) < 1e-9 { reached += 1 }
+  }
+
+  expect reached == knots.size - 1
+}
+
+// Whether straight lines through the points would cross, touch or retrace each other.
+fn leads_across_itself(knots: [Point]) -> Bool {
+  ways = List.filled_by(knots.size - 1, i => knots[i + 1] - knots[i])
+  turns = if knots.first() == knots.last() { ways.size } else { ways.size - 1 }
+  for i in 0..turns {
+    next = ways[(i + 1) % ways.size]
+    if ways[i].cross(next) == 0.0 and ways[i].dot(next) < 0.0 { return true }
+  }
+
+  not crossings(knots).is_empty()
+}
+
+test "no curve has a loop unless its points lead it across itself" (rambles: [(Strides, Bool); 8]) {
+  for (strides, is_loop) in rambles {
+    knots = ramble(strides, is_loop)
+    if not leads_across_itself(knots) { expect crossings(curve_through(knots)).is_empty() }
+  }
+}
