@@ -22,7 +22,8 @@
    options come with the ticket. So a ticket with `--wax` is refused. A message or drawing that
    can't be drawn is refused before any frame or ticket, never cut short.
 7. I'm asked for my guess when only the final stone is left, and no sooner.
-8. Every seed's stones travel as they do today, and tickets that I've already sent still play.
+8. Every seed's stones travel as they do today, and tickets that I've already sent still play. One
+   whose drawing has a curve plays it by rule 13, however it looked when it was sent.
 9. No file or ticket crashes or hangs the program. A drawing that needs more than ten ends at its
    seed is refused within ten seconds, and one as detailed as a portrait is accepted.
 10. Asking for a hint never uses up my guess, and the rest of the match plays just as it would have.
@@ -33,6 +34,8 @@
     another of its names is the one that he'd fill in.
 12. At the keyboard, nothing that I type during a match, its flood or a replay answers the question
     or the menu. Ctrl-C still stops the program at once, and leaves my terminal as it was.
+13. A curve has no loop or spike that I didn't draw. It goes through its points in order, and never
+    doubles back between one and the next, however they're spaced.
 
 ## Other rules
 - Seeds go through six portraits in turn, starting with the walrus at 1, which is the default. The
@@ -56,6 +59,9 @@
   without its extra spaces, so that an endless file is refused. Only thousands of leading zeros
   could make a good line that long.
 - A `line` that turns by 35 degrees or less is drawn without a break, which rounds it very slightly.
+- A curve's points lead it across itself where straight lines through them would cross or touch.
+  Anywhere else, two parts that would swing across each other are pulled straighter until they
+  don't. Parts that are under a dot apart can still run together on the screen.
 - The commentator points out a line by how many steps of wax are wet. If a drawing goes over the
   same small patch several times, he may speak when only a speck of it shows, or none yet.
 - The faulty line of a drawing with too many names or points is the one that goes over the limit.

@@ -78,7 +78,8 @@ there has to be at least one.
 Numbers are whole, from 0 to 999, and a radius is at least 1. X runs right and Y runs down. Use any
 scale, since the drawing is fitted to the ice left of the house. A shape that comes out too small
 leaves a dot. A line or a curve needs two different points, and a drawing has at most 400, counting
-a circle as one. Keywords may be in any case. Blank lines and lines that start with `#` are ignored.
+a circle as one. A curve's points may be any distance apart, and it only crosses itself where they
+lead it to. Keywords may be in any case. Blank lines and lines that start with `#` are ignored.
 
 The flood announces the first name, and a guess is right if it's right for any of them. At the menu,
 `r` replays the drawing, and `n` and `m` leave it behind. Its ticket holds the whole drawing, so
@@ -147,6 +148,8 @@ The proofs stop short of the printing. That your screen shows what they describe
   judged by eye.
 - That a drawing is read as it was written, and refused at the right line. That its strokes follow
   its shapes, fill the ice, keep their corners and close their rings, whatever its names.
+- That a curve goes through its points in order, doesn't double back between two, and has no loop
+  unless they lead it across itself.
 - That the six portraits are accepted when they're traced as drawings, and that the most awkward
   drawings that we could think of are refused within ten seconds. They take about one.
 - Which dots a step covers, and turning those into Braille. The tests count the shares again in

@@ -1,8 +1,9 @@
 // Turns a drawing's shapes into the strokes of a picture. It never sees the drawing's names.
 import ./drawing { Figure, Knot, Shape }
 import ./geometry { Point, distance, heading_of, point, rink_width, turn_between }
-import ./picture { Path, Picture, Stroke, curve, evenly_spaced, oval, spacing }
+import ./picture { Path, Picture, Stroke, evenly_spaced, oval, spacing }
 import ./sheet { button, house_radius }
+import ./spline
 
 // The ice left of the house. The margin leaves a stone room to line up with any stroke, even after
 // the lean, and keeps the drawing clear of the ducks.
@@ -48,15 +49,15 @@ pub fn picture(shapes: [Shape]) -> Picture {
 
 fn path_of(figure: Figure) -> Path {
   match figure {
-    :line(knots) => without_repeats(knots).map(((x, y)) => point(x, y))
-    :curve(knots) => curve(without_repeats(knots))
+    :line(knots) => without_repeats(knots)
+    :curve(knots) => spline.through(without_repeats(knots))
     :circle((x, y), radius) => oval(F64(x), F64(y), F64(radius), F64(radius))
   }
 }
 
-// A curve would tie a little loop between a knot and its repeat.
-fn without_repeats(knots: [Knot]) -> List<(F64, F64)> {
-  var distinct = knots.map(((x, y)) => (F64(x), F64(y)))
+// There's no direction from a knot to its repeat.
+fn without_repeats(knots: [Knot]) -> Path {
+  var distinct = knots.map(((x, y)) => point(F64(x), F64(y)))
   distinct.dedup()
   distinct
 }

@@ -141,6 +141,14 @@ test "an arch or a hill rises to one top and falls again" {
   }
 }
 
+test "a hill's top is round, however close together its points are" {
+  path = curve_of("0,450 450,0 {450 + each(1, 5, 45)},0 950,450")
+  for i in 2..path.size {
+    turn = turn_between(heading_of(path[i - 1] - path[i - 2]), heading_of(path[i] - path[i - 1]))
+    expect turn.abs() < 2000
+  }
+}
+
 test "a box with rounded corners is one ring, with nothing sticking out" {
   path = curve_of("10,0 190,0 200,10 200,90 190,100 10,100 0,90 0,10 10,0")
   expect path.first() == path.last() and crossings(path).is_empty()
@@ -215,4 +223,9 @@ test "no curve has a loop unless its points lead it across itself" (rambles: [(S
     knots = ramble(strides, is_loop)
     if not leads_across_itself(knots) { expect crossings(curve_through(knots)).is_empty() }
   }
+}
+
+test "a side that would swing out across another is pulled clear of it" {
+  knots = each("0,110 0,10 100,10 10,5", "26,28 124,80 62,41 84,18", "0,999 0,1 999,1 0,0")
+  expect crossings(curve_of(knots)).is_empty()
 }

@@ -20,6 +20,8 @@ pub const max_stray = 1.5
 const samples = 24
 
 // A smooth line through the knots (a Catmull-Rom spline). If it ends where it began, it's a loop.
+// It overshoots knots that are close together, so it's only for the portraits, the font and the
+// stationery, whose strokes mustn't change. A drawing's curve is in spline.stet.
 pub fn curve(knots: [(F64, F64)]) -> Path {
   require knots.size >= 2
 
@@ -31,15 +33,20 @@ pub fn curve(knots: [(F64, F64)]) -> Path {
     (from, to) = (points[i], points[i + 1])
     before = if i > 0 { points[i - 1] } else if is_loop { points[last - 1] } else { from }
     after = if i + 1 < last { points[i + 2] } else if is_loop { points[1] } else { to }
-    (leaving, arriving) = (from + (to - before) / 6.0, to - (after - from) / 6.0)
-    for step in 1..=samples {
-      t = F64(step) / F64(samples)
-      middle = leaving.mix(arriving, t)
-      path.push(from.mix(leaving, t).mix(middle, t).mix(middle.mix(arriving.mix(to, t), t), t))
-    }
+    path.extend(bezier(from, from + (to - before) / 6.0, to - (after - from) / 6.0, to))
   }
 
   path
+}
+
+// Points along a cubic Bézier curve. They leave out `from`, and the last is `to`, give or take a
+// rounding error.
+pub fn bezier(from: Point, leaving: Point, arriving: Point, to: Point) -> Path {
+  List.filled_by(samples, step => {
+    t = F64(step + 1) / F64(samples)
+    middle = leaving.mix(arriving, t)
+    from.mix(leaving, t).mix(middle, t).mix(middle.mix(arriving.mix(to, t), t), t)
+  })
 }
 
 pub fn oval(x: F64, y: F64, half_width: F64, half_height: F64) -> Path {

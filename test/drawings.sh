@@ -20,7 +20,10 @@ repeat() { yes "$2" | head -n "$1"; }
 
 # Strokes that are all in one place are the hardest for a stone to choose between.
 { echo name heap; echo 'line 0,0 999,540'; repeat 398 'circle 0,0 1'; } > heap.txt
-for file in scribble.txt rings.txt heap.txt; do
+
+# A curve's sides are the hardest to keep apart when they're long and close together.
+{ echo name fan; printf 'curve '; seq -f '0,0 999,%g' 1 200 | tr '\n' ' '; } > fan.txt
+for file in scribble.txt rings.txt heap.txt fan.txt; do
   refused 'too much to draw' -d $file
   refused 'too much to draw' -d $file --make-ticket
 done
