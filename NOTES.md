@@ -62,6 +62,9 @@
 - A curve's points lead it across itself where straight lines through them would cross or touch.
   Anywhere else, two parts that would swing across each other are pulled straighter until they
   don't. Parts that are under a dot apart can still run together on the screen.
+- If a ticket's drawing has a curve and needs more than ten ends, the stones try again, all thrown
+  harder. That's so that one which was sent before rule 13 still plays in ten (rule 8). A drawing
+  from a file gets no second try, so no new ticket needs one.
 - The commentator points out a line by how many steps of wax are wet. If a drawing goes over the
   same small patch several times, he may speak when only a speck of it shows, or none yet.
 - The faulty line of a drawing with too many names or points is the one that goes over the limit.

@@ -103,6 +103,11 @@ pub fn many_sided_ring() -> Text {
   "line {knots.join(" ")}"
 }
 
+// A curve that goes from side to side of the ice, through so many points.
+pub fn zigzag_curve(points: Size) -> Text {
+  "curve " + List.filled_by(points, i => "{i % 2 * 999},{i * 520 / points}").join(" ")
+}
+
 pub const boat = """
   # For Gran
   name sailing boat

@@ -41,9 +41,9 @@ spec fn is_final_throw(tape: Tape, tick: Size) -> Bool {
     and (every mark in tape.wax { mark.tick < tick })
 }
 
-// How hard the stones try: the ends that they may take, and the routes that they weigh up at a
-// time.
-pub data Effort { most_ends: Size, most_routes: Size? }
+// How hard the stones try: the ends that they may take, the routes that they weigh up at a time,
+// and the least speed that they're thrown at, whatever their own.
+pub data Effort { most_ends: Size, most_routes: Size?, least_speed: Size = 0 }
 
 // Even the longest message takes fewer than half of these ends.
 pub const full_effort = Effort { most_ends: 30, most_routes: none }
@@ -64,7 +64,7 @@ pub fn play(take picture: Picture, effort: Effort, edit rng: Rng) -> Game? {
   var ends = List<End>()
   while not rink.conspiracy.is_finished() {
     if ends.size == effort.most_ends { return none }
-    ends.push(rink.play_end(edit rng))
+    ends.push(rink.play_end(effort.least_speed, edit rng))
     rink.pause(pause_between_ends)
   }
 
@@ -127,7 +127,7 @@ fn Rink.pause(edit self, ticks: Size) {
   for left in reverse 0..ticks { @tick(collects: left < 30) }
 }
 
-fn Rink.play_end(edit self, edit rng: Rng) -> End {
+fn Rink.play_end(edit self, least_speed: Size, edit rng: Rng) -> End {
   first_tick = @tape.last_tick() + 1
   lead = rng.below(stone_count)
   var thrown = 0, next_throw = 0
@@ -138,7 +138,8 @@ fn Rink.play_end(edit self, edit rng: Rng) -> End {
     if wants_throw and @tape.last_tick() >= next_throw and @crew.is_ready_for_a_throw() {
       id = (lead + thrown) % stone_count
       heading = rng.between(-1500, 1500).floor_mod(full_turn)
-      @tick(Throw { stone: id, heading, speed: player(id).speed, spin: any_spin(edit rng) })
+      speed = max(player(id).speed, least_speed)
+      @tick(Throw { stone: id, heading, speed, spin: any_spin(edit rng) })
       thrown += 1
       next_throw = @tape.last_tick() + throw_gap
     } else if wants_throw or not @tape.now().is_still() {

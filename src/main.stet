@@ -142,7 +142,14 @@ fn main() -> u8 {
 
   input = if options.no_questions or would_miss_questions() { none } else { some(io.stdin()) }
   var usher = Usher { projector: set_up(options), input }
-  first = Show.of(about, seed, usher.projector.stage) else return refuse(too_much)
+  stage = usher.projector.stage
+  planned = if options.ticket is none {
+    Show.of(about, seed, stage)
+  } else {
+    Show.of_ticket(about, seed, stage)
+  }
+
+  first = planned else return refuse(too_much)
   usher.host(first, options.wax) catch e { return io.report(1, "stones: {e}") }
   0
 }

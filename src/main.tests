@@ -1,6 +1,6 @@
 import extra/tui
 import server/scenarios { CommandResult, HostProcess, run_command, start_command, write_file }
-import ./fixtures { boat, dots_in, has_duck, piped, small }
+import ./fixtures { boat, dots_in, has_duck, piped, small, zigzag_curve }
 
 fn with_program(scene: fn()) { scenarios.run(main, autostart: false, scene) }
 
@@ -352,7 +352,8 @@ test "a drawing that would take more than ten ends gets no frame and no ticket" 
 }
 
 test "a homemade ticket that's too much to draw is refused too" with scenarios {
-  code = Ticket { seed: 1, secret: :drawing(Drawing(scribble)) }.code()
+  text = scribble.replace("line", each("line", "curve"))
+  code = Ticket { seed: 1, secret: :drawing(Drawing(text)) }.code()
   with_program(() => expect_refused(run_command("-t {code}"), "too much to draw"))
 }
 
@@ -643,5 +644,18 @@ test "a hill's old ticket plays a hill with no knob on it" with scenarios {
     for (x, y) in dots {
       expect dots.has((x, y + 1)) or not dots.any(dot => dot.0 == x and dot.1 > y)
     }
+  })
+}
+
+test "an old ticket still plays in ten ends, though its mended curve needs more" with scenarios {
+  // With its old shape, this took just ten ends at seed 1, so it could be sent.
+  zigzag = "name zigzag\n{zigzag_curve(54)}"
+  code = Ticket { seed: 1, secret: :drawing(Drawing(zigzag)) }.code()
+  with_program(() => {
+    output = printed("--ticket {code}", "")
+    expect output.contains("It is a drawing for you: ZIGZAG") and not output.contains("End 11:")
+
+    // The limit for a new drawing is what it was.
+    expect_refused(run_drawing(zigzag, each("", "--make-ticket")), "too much to draw")
   })
 }

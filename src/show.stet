@@ -2,7 +2,7 @@
 import random
 import ./actors
 import ./canvas { Canvas }
-import ./game { Game }
+import ./game { Effort, Game }
 import ./message { Message }
 import ./picture { hand_drawn }
 import ./puddles { Puddles, are_dots_of }
@@ -37,10 +37,30 @@ pub fn Show.new(seed: u32, stage: Stage, message: Message? = none) -> Show {
 pub fn Show.of(about: Subject, seed: u32, stage: Stage) -> Show? uses nothing {
   claim if about is :drawing(_) and result is some(show) { show.game.ends.size <= 10 }
 
+  Show.attempt(about, seed, stage, about.effort())
+}
+
+// A stone that's any faster could stray too far in one step.
+const hardest_throw = 1500
+
+// A ticket may have been made when its curves had another shape, which just fitted in ten ends. It
+// still has to play, so the stones get a second try, and are thrown harder.
+pub fn Show.of_ticket(about: Subject, seed: u32, stage: Stage) -> Show? uses nothing {
+  claim if about is :drawing(_) and result is some(show) { show.game.ends.size <= 10 }
+
+  if Show.of(about, seed, stage) is some(show) { return show }
+  :drawing(drawing) = about else return none
+  if not drawing.shapes.any(shape => shape.figure is :curve(_)) { return none }
+  Show.attempt(about, seed, stage, Effort { ..about.effort(), least_speed: hardest_throw })
+}
+
+fn Show.attempt(about: Subject, seed: u32, stage: Stage, effort: Effort) -> Show? {
+  claim if result is some(show) { show.game.ends.size <= effort.most_ends }
+
   var rng = random.new(seed)
 
   revenge = Revenge.all[rng.below(Revenge.all.size)]
-  played = try game.play(hand_drawn(about.picture(), edit rng), about.effort(), edit rng)
+  played = try game.play(hand_drawn(about.picture(), edit rng), effort, edit rng)
   puddles = Puddles(Thaw(played, edit rng), played.tape.wax, stage)
   Show { seed, subject: about, game: played, puddles, revenge }
 }

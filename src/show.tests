@@ -1,7 +1,8 @@
 import math { tau }
+import ./drawing { Drawing }
 import ./fixtures {
   Kind, boat, dots_in, drawing_show, expect_faithful, intended_picture, many_sided_ring, piped,
-  show_of, small,
+  show_of, small, zigzag_curve,
 }
 import ./geometry { Point, distance, distance_to_boards, point }
 import ./portrait { Animal }
@@ -314,4 +315,21 @@ test "no duck sits on a drawing's top left corner" {
   for tick in afternoon.reveal_tick()..afternoon.revenge_tick() by 45 {
     expect dots_at(afternoon, tick) == dots_laid(afternoon, _ => true)
   }
+}
+
+test "stones that are thrown harder for a ticket still draw it whole, and keep it secret" {
+  (about, seed) = (Subject.drawing(Drawing("name a\n{zigzag_curve(76)}")), u32(each(1..=4)))
+  expect Show.of(about, seed, small) is none
+
+  afternoon = Show.of_ticket(about, seed, small) else panic("a ticket gets a second try")
+  expect_faithful(intended_picture(afternoon), afternoon.game, has_clues: false)
+  expect_secret_kept(afternoon)
+  expect depth_in_boards(afternoon) < 2.0
+}
+
+test "a ticket gets no second try if it has no curve" {
+  about = Subject.drawing(Drawing("name a\n{zigzag_curve(90).replace("curve", "line")}"))
+  harder = Effort { ..about.effort(), least_speed: hardest_throw }
+  expect Show.attempt(about, 1, small, harder) is not none
+  expect Show.of_ticket(about, 1, small) is none
 }
