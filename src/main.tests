@@ -659,3 +659,26 @@ test "an old ticket still plays in ten ends, though its mended curve needs more"
     expect_refused(run_drawing(zigzag, each("", "--make-ticket")), "too much to draw")
   })
 }
+
+test "a ticket plays the same with a space, a tab or a line break in it" with scenarios {
+  with_program(() => {
+    gap = each(" ", "\t", "\r\n")
+    output = printed("--ticket '{sent_ticket[..14]}{gap}{sent_ticket[14..]}'", "")
+    expect output == printed("--ticket {sent_ticket}", "") and output.contains("you: PUB AT 8?")
+  })
+}
+
+test "a folded ticket plays, unless a line is missing or it's all spaces" with scenarios {
+  with_program(() => {
+    code = Text(run_drawing(boat, "--make-ticket").stdout.trim())
+    lines = code.bytes.chunks(72).map(line => line.utf8_lossy())
+    expect printed("--ticket '{lines.join("\n")}'", "") == printed("--ticket {code}", "")
+
+    for lost in 0..lines.size {
+      rest = lines[..lost] + lines[lost + 1..]
+      expect_refused(run_command("--ticket '{rest.join("\n")}'"), "torn")
+    }
+
+    expect_refused(run_command("--ticket '   '"), "torn")
+  })
+}
