@@ -90,3 +90,28 @@ test "a homemade ticket with a bad drawing is refused, though its checksum is ri
   code = codec.base32_with(concat([checksum.be_bytes(), scrambled(contents, checksum)]), unpadded)
   expect (Ticket.read(code) is not none) == is_good
 }
+
+table Gap   | text: Str {
+  space     | " "
+  tab       | "\t"
+  line_feed | "\n"
+  windows   | "\r\n"
+  indent    | "\r\n    "
+  hard      | "\u{a0}"
+}
+
+test "gaps anywhere in a ticket change nothing, whether it's whole or cut short" (
+  seed: u32,
+  has_drawing: Bool,
+  gaps: List<(u16, Gap)>,
+  lost: u8,
+) {
+  secret: Secret = if has_drawing { :drawing(Drawing(boat)) } else { :note(Message("Pub at 8?")) }
+  ticket = Ticket { seed, secret }
+  code = ticket.code()
+  for kept in [code.size, Int(lost) % code.size] {
+    var pieces = code[..kept].char_list().map(letter => "{letter}")
+    for (at, gap) in gaps { pieces.insert(Int(at) % (pieces.size + 1), gap.text) }
+    expect Ticket.read(pieces.join("")) == if kept == code.size { some(ticket) } else { none }
+  }
+}
