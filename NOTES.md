@@ -70,7 +70,7 @@
 - The faulty line of a drawing with too many names or points is the one that goes over the limit.
   One with no name or no giveaway has no faulty line.
 - A ticket is scrambled, not encrypted. Anyone with the program can play it. It doesn't hold a
-  drawing's comments.
+  drawing's comments. Any kind of space in it is ignored, even a non-breaking one.
 - A message with no words has to be guessed with its own punctuation, set apart by spaces.
 - A guess that isn't right is close if it has a whole word such as "umpire" for a portrait, "note"
   for a message or "doodle" for a drawing, or its plural. Words aren't run together for that. A

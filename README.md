@@ -39,6 +39,9 @@ To smuggle a message to a friend, send them a ticket, which doesn't show what it
     ticket=$(tmp/main --message "Pub at 8?" --make-ticket)
     tmp/main --ticket "$ticket"
 
+Spaces, tabs and line breaks in a ticket are ignored, so one that an e-mail has wrapped can be
+pasted between the quotes as it is.
+
 A ticket with `--wax` is refused. Your friend is offered the replay after the match.
 
 A message has up to 36 characters: A to Z, digits, spaces, `. , ! ? ' " - + = : / ( ) &`, and `<3`
@@ -160,8 +163,8 @@ The proofs stop short of the printing. That your screen shows what they describe
 - A frame's wax has water behind it and has already been laid. The replay ends with the same dots as
   the flood.
 - The captions and the scenery give nothing away before the flood.
-- A message is taken whole or refused, a ticket reads back as it was written and doesn't show its
-  words, and a mistyped one is refused.
+- A message is taken whole or refused, a ticket reads back as it was written, however it's wrapped,
+  and doesn't show its words, and a mistyped one is refused.
 - An old ticket still plays, and four matches have the same throws and paths as before, going by
   their totals. One whose curves now need more than ten ends gets a second try with harder throws.
   In 1,600 trials near the limit, 107 needed that, and none then took more than eight ends.

@@ -36,9 +36,14 @@ pub fn Ticket.code(self) -> Text {
     .lower_ascii()
 }
 
-// Returns none if the code was mistyped or cut short.
+// Returns none if the code was mistyped or cut short. An e-mail may have wrapped or indented it.
 pub fn Ticket.read(code: Str) -> Ticket? {
-  bytes = try codec.from_base32_exact(code.trim().upper_ascii(), unpadded)
+  var letters = ""
+  for letter in code.chars {
+    if not letter.is_space() { letters.push_char(letter) }
+  }
+
+  bytes = try codec.from_base32_exact(letters.upper_ascii(), unpadded)
   checksum = try bytes.be32(0)
   contents = scrambled(bytes[4..], checksum)
   if crc.crc32(0, contents) != checksum { return none }
