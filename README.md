@@ -165,7 +165,7 @@ The proofs stop short of the printing. That your screen shows what they describe
 - The captions and the scenery give nothing away before the flood.
 - A message is taken whole or refused, a ticket reads back as it was written, however it's wrapped,
   and doesn't show its words, and a mistyped one is refused.
-- An old ticket still plays, and four matches have the same throws and paths as before, going by
+- An old ticket still plays, and five matches have the same throws and paths as before, going by
   their totals. One whose curves now need more than ten ends gets a second try with harder throws.
   In 1,600 trials near the limit, 107 needed that, and none then took more than eight ends.
 - A line that the commentator points out is on the screen, and so is a duck when he announces them.

@@ -137,3 +137,11 @@ test "a message is taken whole, or refused" (pieces: Pieces) {
     expect Message(typed) fails _
   }
 }
+
+test "a word that would fit whole isn't split because another has to be" {
+  expect read_back(Message("Congratulations! Love you Gran"))
+    == ["CONGRATULAT", "IONS! LOVE", "YOU GRAN"]
+  expect read_back(Message("Birthday greetings darling Margaret"))
+    == ["BIRTHDAY GREE", "TINGS DARLING", "MARGARET"]
+  expect read_back(Message("W".repeat(36))) == List.filled(3, "W".repeat(12))
+}

@@ -162,6 +162,7 @@ test "a seed's stones travel as they did when these totals were recorded" {
     (Show(4, small), (3268, 1995, 249_822_597)),
     (Show(65, small), (2719, 1632, 240_197_405)),
     (Show(1, small, Message("Pub at 8?")), (2553, 1623, 210_581_108)),
+    (Show(1, small, Message("Congratulations on the new job")), (5255, 2258, 443_923_898)),
   )
   played = afternoon.game
   headings = played.tape.snapshots.sum(sheet => sheet.stones.sum(stone => stone?.heading else 0))
