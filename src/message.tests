@@ -145,3 +145,43 @@ test "a word that would fit whole isn't split because another has to be" {
     == ["BIRTHDAY GREE", "TINGS DARLING", "MARGARET"]
   expect read_back(Message("W".repeat(36))) == List.filled(3, "W".repeat(12))
 }
+
+type WordLength = Int where 1 <= it <= 20
+type WordLengths = List<WordLength> where 1 <= it.size <= 8
+
+// Every way to deal a text out to three lines, a character at a time.
+fn every_layout(text: Str) -> List<List<Text>> {
+  var layouts: List<List<Text>> = [[""]]
+  for letter in text.chars {
+    layouts = layouts.flat_map(lines => {
+      last = lines.size - 1
+      [lines[..last] + [lines[last] + "{letter}"], lines + ["{letter}"]].filter(
+        next => next.size <= 3 and next.all(line => line.trim().char_count() <= 15)
+      )
+    })
+  }
+
+  layouts.map(lines => lines.map(line => Text(line.trim())).filter(line => not line.is_empty()))
+}
+
+test "any message has as few words split as possible, in letters as large as that allows" (
+  lengths: WordLengths,
+) {
+  // Each word has a letter of its own, so one that's split has its letter on several lines.
+  initials = ["A", "B", "C", "D", "E", "F", "G", "H"]
+  words = List.filled_by(lengths.size, index => initials[index].repeat(lengths[index]))
+  note = Message(words.join(" ").first_bytes(most_characters))
+
+  lines = note.lines()
+  layouts = every_layout(note.text)
+  expect layouts.has(lines)
+
+  splits = layouts.map(layout => {
+    initials.count(initial => layout.count(line => line.contains(initial)) > 1)
+  })
+
+  for index, layout in layouts {
+    if layout == lines { expect splits[index] == splits.min() }
+    if splits[index] == splits.min() { expect scale(layout).x <= scale(lines).x }
+  }
+}
