@@ -23,7 +23,8 @@
    can't be drawn is refused before any frame or ticket, never cut short.
 7. I'm asked for my guess when only the final stone is left, and no sooner.
 8. Every seed's stones travel as they do today, and tickets that I've already sent still play. One
-   whose drawing has a curve plays it by rule 13, however it looked when it was sent.
+   with a curve, or with words that don't all fit whole, plays its picture by today's rules, however
+   it looked when it was sent.
 9. No file or ticket crashes or hangs the program. A drawing that needs more than ten ends at its
    seed is refused within ten seconds, and one as detailed as a portrait is accepted.
 10. Asking for a hint never uses up my guess, and the rest of the match plays just as it would have.
@@ -51,7 +52,8 @@
   when a duck lands, can depend on the terminal's size. The stones and the captions don't.
 - Whenever the ducks are announced, one is in the frame. At least nine portrait matches in ten
   announce them. A duck hovers until there's water to land on, and is drawn in front of a stone.
-- A message is drawn in capitals, on up to three lines. Words are split only if nothing else fits.
+- A message is drawn in capitals, on up to three lines of 15 characters. As few words are split as
+  possible, and the letters are as large as that allows. A word on three lines counts as one.
 - A drawing has no border, and gets the usual lean and wobble. Lines that are drawn twice cost the
   stones twice. A point that's repeated at once counts toward the 400, and changes nothing else.
 - A number in a drawing is digits alone, and may start with zeros. A comment takes a whole line, and

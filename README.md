@@ -149,6 +149,8 @@ The proofs stop short of the printing. That your screen shows what they describe
   its picture, by the letters' shapes in src/specimen.txt. The wobble that's added afterward is only
   tested to be small. That specimen, the portraits and which of their strokes are giveaways were
   judged by eye.
+- That a message has as few words split as possible, in the largest letters that allows, against
+  every other way to lay it out.
 - That a drawing is read as it was written, and refused at the right line. That its strokes follow
   its shapes, fill the ice, keep their corners and close their rings, whatever its names.
 - That a curve goes through its points in order, doesn't double back between two, and has no loop

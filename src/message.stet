@@ -55,10 +55,41 @@ fn Message.lines(self) -> List<Text> {
   layouts = List
     .filled_by(longest_line, extra => wrapped(@text, extra + 1))
     .filter(lines => lines.size <= most_lines and widest(lines) <= longest_line)
-  layouts.max_by(lines => min(scale(lines).x, scale(lines).y)) else {
-    letters = @text.char_list()
-    letters.chunks(letters.size.ceil_div(most_lines)).map(line => line.map(c => "{c}").join(""))
+  layouts.max_by(lines => min(scale(lines).x, scale(lines).y)) else with_words_split(@text)
+}
+
+data Layout { lines: List<Text>, split_words: Size }
+
+// Splits as few words as it can, and then makes the letters largest. Between layouts that tie, it
+// takes the one with the fewest pieces of words, then the narrowest, and then the top-heaviest.
+fn with_words_split(text: Str) -> List<Text> {
+  letters = text.char_list()
+  var layouts = List<Layout>()
+  for first in reverse 1..=letters.size {
+    for second in reverse first..=letters.size {
+      lines = [letters[..first], letters[first..second], letters[second..]]
+        .map(line => Text(line.map(letter => "{letter}").join("").trim()))
+        .filter(line => not line.is_empty())
+      if widest(lines) > longest_line { continue }
+
+      split = Set.of([first, second].filter_map(at => word_split_at(letters, at)))
+      layouts.push(Layout { lines, split_words: split.size })
+    }
   }
+
+  best = layouts.min_by(layout => {
+    zoom = scale(layout.lines)
+    pieces = layout.lines.sum(line => line.words().count())
+    (layout.split_words, -zoom.x, -zoom.y, pieces, widest(layout.lines))
+  }) else panic("any message fits on three lines of twelve")
+
+  best.lines
+}
+
+// Which word would be split by a line that ends after so many letters, if any would.
+fn word_split_at(letters: [Char], at: Size) -> Size? {
+  if at == letters.size or letters[at - 1] == ' ' or letters[at] == ' ' { return none }
+  letters[..at].count(letter => letter == ' ')
 }
 
 fn wrapped(text: Str, width: Size) -> List<Text> {
