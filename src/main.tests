@@ -682,3 +682,26 @@ test "a folded ticket plays, unless a line is missing or it's all spaces" with s
     expect_refused(run_command("--ticket '   '"), "torn")
   })
 }
+
+test "the question points at the misses, which are there even when no lines are" with scenarios {
+  with_program(() => {
+    write_file("moon.txt", "name moon\ncircle 5,5 5")
+    expect_in_order(printed(each("", "-d moon.txt --seed 1"), "\nq\n"), [
+      "\n One stone to go. Those misses can't be an accident. What are they drawing?"
+        + "\n Type a guess, or hint, or just press Enter.\n",
+    ])
+  })
+}
+
+test "no still points out a line that it doesn't show, though a clue is repeated" with scenarios {
+  with_program(() => {
+    patch = "name t\ncircle 100,50 50\n" + "clue line 0,0 3,0\n".repeat(30)
+    run = run_drawing(patch, "--seed {each(1..=20)}")
+    expect run.exit_code == 0
+    for still in run.stdout.split_text("\n\n") {
+      if still.contains("a white line") or still.contains("a curve there") {
+        expect count_dots(still) > 0
+      }
+    }
+  })
+}

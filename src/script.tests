@@ -1,5 +1,5 @@
 import ./drawing { Drawing }
-import ./fixtures { Kind, boat, dots_in, has_duck, show_of, small }
+import ./fixtures { Kind, boat, dots_in, has_duck, piped, show_of, small }
 import ./message { Message }
 import ./stage { Stage, least_width }
 import ./subject { Subject }
@@ -111,4 +111,11 @@ test "there's a duck in the frame whenever ducks are announced, on any stage" (
 
 test "a stone that stops in the duck's corner doesn't hide it for the whole caption" {
   expect_ducks_if_announced(Show(each(685, 815), small, Message("Pub at 8?")))
+}
+
+test "the walrus's commentator points out a line and a curve when he always has" {
+  narration = Script(Show(1, each(small, piped))).narration
+  expect narration.size == 20
+  expect narration[8..=10].map(line => (line.tick, line.words.first_bytes(12)))
+    == [(1790, "Odd. There's"), (2190, "A line here,"), (2404, "Ducks are mo")]
 }
