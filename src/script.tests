@@ -1,5 +1,5 @@
 import ./drawing { Drawing }
-import ./fixtures { Kind, boat, dots_in, has_duck, piped, show_of, small }
+import ./fixtures { Kind, boat, dots_in, drawing_show, has_duck, piped, show_of, small }
 import ./message { Message }
 import ./stage { Stage, least_width }
 import ./subject { Subject }
@@ -118,4 +118,28 @@ test "the walrus's commentator points out a line and a curve when he always has"
   expect narration.size == 20
   expect narration[8..=10].map(line => (line.tick, line.words.first_bytes(12)))
     == [(1790, "Odd. There's"), (2190, "A line here,"), (2404, "Ducks are mo")]
+}
+
+type Repeats = Int where 10 <= it <= 40
+type Offset = Int where 0 <= it <= 12
+
+// A clue that's drawn again and again lays plenty of wax, which one stone or sweeper can hide.
+test "any frame in which the commentator points out a line or a curve shows some wax" (
+  repeats: Repeats,
+  from: (Offset, Offset),
+  length: Offset,
+  seed: u32,
+  spare_columns: u8,
+  spare_rows: u8,
+) {
+  clue = "clue line {from.0},{8 * from.1} {from.0 + 1 + length},{8 * from.1}\n"
+  sized = Stage.within(79 + Int(spare_columns) / 4, 23 + Int(spare_rows) / 16)
+  afternoon = drawing_show("name t\ncircle 100,50 50\n{clue.repeat(repeats)}", seed, sized)
+  script = Script(afternoon)
+  for tick in 0..afternoon.game.final_throw_tick by 4 {
+    words = script.captions(tick).narration
+    if words.contains("line") or words.contains("curve") {
+      expect not dots_in(afternoon.frame(tick).lines(false)).is_empty()
+    }
+  }
 }
