@@ -49,7 +49,8 @@
   stone always stops on the button, and the umpire never counts it.
 - The ice melts last over the giveaways, so the island's outline hints at where they are.
 - The water may stop rising a while before the final stone, to keep rule 3. When it stops, and so
-  when a duck lands, can depend on the terminal's size. The stones and the captions don't.
+  when a duck lands, can depend on the terminal's size. The stones don't, and nor do the captions,
+  except that one which points out wax may be left out.
 - Whenever the ducks are announced, one is in the frame. At least nine portrait matches in ten
   announce them. A duck hovers until there's water to land on, and is drawn in front of a stone.
 - A message is drawn in capitals, on up to three lines of 15 characters. As few words are split as
@@ -67,8 +68,9 @@
 - If a ticket's drawing has a curve and needs more than ten ends, the stones try again, all thrown
   harder. That's so that one which was sent before rule 13 still plays in ten (rule 8). A drawing
   from a file gets no second try, so no new ticket needs one.
-- The commentator points out a line by how many steps of wax are wet. If a drawing goes over the
-  same small patch several times, he may speak when only a speck of it shows, or none yet.
+- The commentator points out a line or a curve by how many steps of wax are wet, but only if some
+  wax will be on my screen for as long as his words are. Otherwise he leaves that remark out. If a
+  drawing goes over the same small patch several times, the wax may be only a speck.
 - The faulty line of a drawing with too many names or points is the one that goes over the limit.
   One with no name or no giveaway has no faulty line.
 - A ticket is scrambled, not encrypted. Anyone with the program can play it. It doesn't hold a

@@ -170,9 +170,10 @@ The proofs stop short of the printing. That your screen shows what they describe
 - An old ticket still plays, and five matches have the same throws and paths as before, going by
   their totals. One whose curves now need more than ten ends gets a second try with harder throws.
   In 1,600 trials near the limit, 107 needed that, and none then took more than eight ends.
-- A line that the commentator points out is on the screen, and so is a duck when he announces them.
-  He does that in at least nine portrait matches in ten. The only drawing in those tests is the
-  boat.
+- Some wax is on the screen whenever the commentator points out a line or a curve, even for a
+  drawing that goes over one small patch again and again.
+- A duck is on the screen when he announces them, which he does in at least nine portrait matches in
+  ten. The only drawing in that test is the boat.
 - The question is printed once, after the last end's result, and the next frame after the guess is
   the final stone's, in a pipe and on a terminal.
 - Keys that are pressed while something is playing answer neither the question nor the menu, and

@@ -87,6 +87,8 @@ pub fn Canvas.dot(edit self, x: Size, y: Size, ink: Color) {
 
 pub fn is_dots(glyph: Char) -> Bool { no_dots <= Int(glyph) <= no_dots + 0xff }
 
+pub fn Canvas.has_dots(self) -> Bool { @cells.any(cell => is_dots(cell.glyph)) }
+
 pub fn Canvas.lines(self, has_color: Bool) -> List<Text> {
   List.filled_by(@height, row => {
     cells = @cells[row * @width..(row + 1) * @width]

@@ -1,6 +1,6 @@
 // The thaw as one stage shows it. The thaw counts the stones' steps, but a spectator counts dots: a
 // fast step makes several, and slow ones share one. So each stage has a ceiling for the water,
-// which keeps the secret in dots too. Nothing else about a match depends on the stage.
+// which keeps the secret in dots too. The stones don't depend on the stage.
 import ./stage { Dot, Stage, cell_of_dot }
 import ./tape { Mark }
 import ./thaw { Level, Spot, Thaw, highest_level }

@@ -7,7 +7,7 @@ import ./game { End }
 import ./revenge { march_ticks, outcome, protest, sentence }
 import ./show { Show }
 
-data Line { tick: Size, words: Text }
+data Line { tick: Size, words: Text, points_at_wax: Bool = false }
 
 pub type Script { narration: List<Line>, remarks: List<Remark>, action_shots: List<Size> }
 
@@ -45,10 +45,23 @@ pub fn Script.new(show: Show) -> Script uses nothing {
   }
 
   Script {
-    narration: narration.sorted_by(line => line.tick),
+    narration: borne_out(narration.sorted_by(line => line.tick), show),
     remarks: remarks(show.game) + closing_remarks(show),
     action_shots: [show.game.final_throw_tick + 120, show.revenge_tick() + march_ticks / 2],
   }
+}
+
+// Leaves out a line that points at wax, unless this stage shows some for as long as it would be up.
+// That keeps the line before it up for longer, so this works back from the end.
+fn borne_out(narration: [Line], show: Show) -> List<Line> {
+  var kept = List<Line>(), until = show.last_tick()
+  for line in reverse narration {
+    if line.points_at_wax and not show.keeps_wax_in_view(line.tick, until) { continue }
+    kept.push(line)
+    until = line.tick
+  }
+
+  kept.reversed()
 }
 
 fn main_story(show: Show) -> List<Line> {
@@ -98,15 +111,15 @@ fn side_stories(show: Show) -> List<Line> {
   final_tick = show.game.final_throw_tick
   var stories = List<Line>()
 
-  // These count steps, so that every stage gets the same captions. The first few dozen can all be
-  // so near the shore that their cells are still dry.
+  // These count steps, so that every stage gets its captions at the same ticks. The first few dozen
+  // can all be so near the shore that their cells are still dry.
   for (marks, words) in [
     (100, "Odd. There's a white line in that puddle. The water won't stick to it."),
     (250, "A line here, a curve there. A spectator thinks that it might be a map."),
   ] {
     for tick in 0..final_tick by 30 {
       if show.puddles.thaw.visible_wax(tick).size >= marks {
-        stories.push(Line { tick, words })
+        stories.push(Line { tick, words, points_at_wax: true })
         break
       }
     }

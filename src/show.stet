@@ -90,6 +90,13 @@ pub fn Show.frame(self, tick: Size) -> Canvas uses nothing {
 
   surface.draw_ice(edit canvas, stage)
   surface.draw_water(edit canvas, @puddles, tick)
+  @draw_foreground(edit canvas, tick)
+  canvas
+}
+
+// This is all that can come in front of the wax.
+fn Show.draw_foreground(self, edit canvas: Canvas, tick: Size) {
+  stage = @puddles.stage
   if tick < @game.final_throw_tick {
     actors.draw_spray(edit canvas, stage, @game, tick)
     actors.draw_crew(edit canvas, stage, @game, tick)
@@ -103,8 +110,21 @@ pub fn Show.frame(self, tick: Size) -> Canvas uses nothing {
   if tick >= @revenge_tick() {
     @revenge.draw(edit canvas, stage, tick - @revenge_tick(), @game.final_stone)
   }
+}
 
-  canvas
+// Whether every frame from `from` until `to` shows some of the wax that was wet by the first. It's
+// far quicker than drawing them whole.
+pub fn Show.keeps_wax_in_view(self, from: Size, to: Size) -> Bool {
+  wax = @puddles.visible_dots(from)
+  var canvas = Canvas(@puddles.stage.width, @puddles.stage.height(), :deep)
+  for tick in from..to {
+    // These replace whatever covered them at the last tick.
+    for (x, y) in wax { canvas.dot(x, y, :white) }
+    @draw_foreground(edit canvas, tick)
+    if not canvas.has_dots() { return false }
+  }
+
+  true
 }
 
 // It's none while the umpire is away from his post.

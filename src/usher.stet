@@ -14,7 +14,7 @@ import ./surface
 pub data Usher { projector: Projector, input: io.Reader? }
 
 const guess_prompt = Captions {
-  narration: "One stone to go. Those lines can't be an accident. What are they drawing?",
+  narration: "One stone to go. Those misses can't be an accident. What are they drawing?",
   aside: "Type a guess, or hint, or just press Enter.",
 }
 
