@@ -1,10 +1,9 @@
 # Notes
 
 ## Open questions
-- Should Dougal say something when his hint would give the answer away? For the message "A" or ":)",
-  or a drawing named "X", there's nothing left to star, so the hint that the ticket describes would
-  break rules 3 and 6. For now his lips are sealed (rule 11). He could say just what kind of thing
-  it is.
+- What if an old ticket's mended curve won't fit in ten ends, even with harder throws? It can't then
+  both play (rule 8) and keep to ten ends (rule 9), and for now it would be refused. No such ticket
+  has been found.
 
 ## Rules that must always hold
 1. Every line that I see was really traveled by a stone, and the replay shows that same wax.
@@ -32,7 +31,8 @@
     answer's spaces and punctuation, and its first letter or digit. Rules 3 and 6 still hold, so he
     won't give one whose hangman would be a right guess as it stands. That's when a message or a
     drawing's first name has fewer than two letters and digits, or when the only letter or digit of
-    another of its names is the one that he'd fill in.
+    another of its names is the one that he'd fill in. His lips then stay sealed, even about the
+    kind of thing.
 12. At the keyboard, nothing that I type during a match, its flood or a replay answers the question
     or the menu. Ctrl-C still stops the program at once, and leaves my terminal as it was.
 13. A curve has no loop or spike that I didn't draw. It goes through its points in order, and never

@@ -103,3 +103,8 @@ Here the match does stop and ask, and nothing on the screen shows that the line 
   and so does "a walrus" for "A+". That follows README.md's rule.
 - **`-m=hi` smuggles "=HI",** though `--message=hi` means "HI". With `--make-ticket` the sender
   never sees that.
+
+## Mended since
+
+Both bugs above, and the stray Enter, the split words, the missing lines and the wrapped tickets.
+The second look's four points for the owner are still open.
