@@ -120,7 +120,8 @@ fn crossings(path: [Point]) -> List<Point> {
   for i in 1..path.size {
     for j in i + 2..path.size {
       (step, other, gap) = (path[i] - path[i - 1], path[j] - path[j - 1], path[j - 1] - path[i - 1])
-      if step.cross(other).abs() < 1e-12 or (i == 1 and path[j] == path[0]) { continue }
+      closes_loop = i == 1 and j == path.size - 1 and path[j] == path[0]
+      if step.cross(other).abs() < 1e-12 or closes_loop { continue }
       (along, along_other) =
         (gap.cross(other) / step.cross(other), gap.cross(step) / step.cross(other))
       if -1e-9 <= along <= 1.0 + 1e-9 and -1e-9 <= along_other <= 1.0 + 1e-9 {
@@ -228,4 +229,11 @@ test "no curve has a loop unless its points lead it across itself" (rambles: [(S
 test "a side that would swing out across another is pulled clear of it" {
   knots = each("0,110 0,10 100,10 10,5", "26,28 124,80 62,41 84,18", "0,999 0,1 999,1 0,0")
   expect crossings(curve_of(knots)).is_empty()
+}
+
+test "a curve that comes back through its start only meets itself there" {
+  knots = [(499.0, 500.0), (500.0, 500.0), (55.0, 167.0), (499.0, 500.0), (475.0, 500.0)].map(
+    ((x, y)) => point(x, y)
+  )
+  expect leads_across_itself(knots) and crossings(curve_through(knots)) == [knots[0]]
 }
