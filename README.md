@@ -156,7 +156,8 @@ The proofs stop short of the printing. That your screen shows what they describe
 - That a curve goes through its points in order, doesn't double back between two, and has no loop
   unless they lead it across itself.
 - That the six portraits are accepted when they're traced as drawings, and that the most awkward
-  drawings that we could think of are refused within ten seconds. They take about one.
+  drawings that we could think of are refused within ten seconds. They take about one, or two for
+  a ticket with a curve.
 - Which dots a step covers, and turning those into Braille. The tests count the shares again in
   whole frames, and the third in what a pipe and a terminal get.
 - That there's something to see: some lines of a portrait or the boat show before the guess, though
