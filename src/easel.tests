@@ -1,6 +1,6 @@
 import random
 import ./drawing { Drawing }
-import ./fixtures { all_near, boat, many_sided_ring }
+import ./fixtures { all_near, boat, many_sided_ring, rounded_box }
 import ./picture { hand_drawn }
 
 fn picture_of(shapes: Str) -> Picture { picture(Drawing("name test\n{shapes}").shapes) }
@@ -151,7 +151,7 @@ test "a hill's top is round, however close together its points are" {
 }
 
 test "a box with rounded corners is one ring, with nothing sticking out" {
-  path = curve_of("10,0 190,0 200,10 200,90 190,100 10,100 0,90 0,10 10,0")
+  path = curve_of(rounded_box)
   expect path.first() == path.last() and crossings(path).is_empty()
 
   // It only ever turns right, and never sharply.

@@ -108,6 +108,9 @@ pub fn zigzag_curve(points: Size) -> Text {
   "curve " + List.filled_by(points, i => "{i % 2 * 999},{i * 520 / points}").join(" ")
 }
 
+// The points of a curve, which are close together at each corner.
+pub const rounded_box = "10,0 190,0 200,10 200,90 190,100 10,100 0,90 0,10 10,0"
+
 pub const boat = """
   # For Gran
   name sailing boat

@@ -2,7 +2,7 @@ import math { tau }
 import ./drawing { Drawing }
 import ./fixtures {
   Kind, boat, dots_in, drawing_show, expect_faithful, intended_picture, many_sided_ring, piped,
-  show_of, small, zigzag_curve,
+  rounded_box, show_of, small, zigzag_curve,
 }
 import ./geometry { Point, distance, distance_to_boards, point }
 import ./portrait { Animal }
@@ -163,6 +163,9 @@ test "a seed's stones travel as they did when these totals were recorded" {
     (Show(65, small), (2719, 1632, 240_197_405)),
     (Show(1, small, Message("Pub at 8?")), (2553, 1623, 210_581_108)),
     (Show(1, small, Message("Congratulations on the new job")), (5255, 2258, 443_923_898)),
+    (Show(1, small, Message("Congratulations! Love you Gran")), (4730, 2374, 449_083_846)),
+    (drawing_show(boat, 1), (1724, 812, 125_843_511)),
+    (drawing_show("name box\ncurve {rounded_box}", 1), (1202, 468, 58_376_374)),
   )
   played = afternoon.game
   headings = played.tape.snapshots.sum(sheet => sheet.stones.sum(stone => stone?.heading else 0))
