@@ -705,3 +705,80 @@ test "no still points out a line that it doesn't show, though a clue is repeated
     }
   })
 }
+
+test "a terminal that's a column or a row too small gets stills, and one note" with scenarios {
+  with_program(() => {
+    (columns, rows) = each((79, 24), (80, 23))
+    process = start_command("--no-questions", has_terminal: true)
+    process.resize(columns, rows)
+    expect process.wait_for_exit(1m) == 0
+    expect process.stderr()
+      == "stones: an animation needs 80 columns and 24 rows, so here are stills\n"
+    expect not process.terminal_output().contains("\u{1b}[H")
+    expect process.terminal_output().contains("portrait of the umpire as a walrus")
+  })
+}
+
+test "NO_COLOR keeps the animation, and a dumb terminal gets stills with no note" with scenarios {
+  with_program(() => {
+    (setting, is_animated, has_color) =
+      each(("", true, true), ("NO_COLOR=1", true, false), ("TERM=dumb", false, false))
+    process = start_command("{setting} --speed 20 --no-questions", has_terminal: true)
+    expect process.wait_for_exit(1m) == 0
+
+    output = process.terminal_output()
+    expect output.contains("\u{1b}[H") == is_animated
+    expect ["\u{1b}[38;", "\u{1b}[48;"].all(color => output.contains(color) == has_color)
+    expect output.contains("as a walrus") and process.stderr() == ""
+  })
+}
+
+test "the menu takes whole words in any case, and reads nothing after quit" with scenarios {
+  with_program(() => {
+    output = printed("", "\n REPLAY \nNext\n\nMessage hi\n\nr now\nQUIT\nr\n")
+    expect_in_order(output, [
+      "as a walrus",
+      "The replay, with the wax showing.",
+      "octopus",
+      "That was match 2.",
+      "It is a message for you: HI\n",
+      "That was match 2.",
+      "The umpire can't find that in the rule book.",
+    ])
+
+    expect output.count("asked to keep the tape") == 1
+  })
+}
+
+test "match 0 comes after the last seed" with scenarios {
+  with_program(() => {
+    expect_in_order(printed("--seed 4294967295", "\nn\n\nq\n"), [
+      "as a moose",
+      "That was match 4294967295.",
+      "as an elephant",
+      "That was match 0.",
+    ])
+  })
+}
+
+test "the menu carries on from a ticket's seed" with scenarios {
+  with_program(() => {
+    expect_in_order(printed("--ticket yzqnmtiinjhy5nvqli752", "\nm hi\n\nn\n\nq\n"), [
+      "It is a message for you: HELLO\n",
+      "That was match 9.",
+      "It is a message for you: HI\n",
+      "That was match 9.",
+      "as an owl",
+      "That was match 10.",
+    ])
+  })
+}
+
+test "a refusal doesn't repeat a character that isn't safe to print" with scenarios {
+  with_program(() => {
+    expect run_command("-m 'a\u{1b}b'") == CommandResult {
+      exit_code: 2,
+      stderr: "stones: the stones can't draw that character. Try A-Z, 0-9 and . , ! ? ' - : &\n",
+    }
+  })
+}

@@ -33,3 +33,11 @@ status=0
 "$PROGRAM" --message "${longest}W" 2> refused.txt || status=$?
 test $status = 2
 grep -q 'can carry 36 characters' refused.txt
+
+# Input that can't be read stops the match at the question, before anything is given away.
+status=0
+"$PROGRAM" < . > stopped.txt 2> reason.txt || status=$?
+test $status = 1
+grep -q "standard input.*it's a folder" reason.txt
+grep -q 'What are they drawing?' stopped.txt
+test "$(grep -c -e 'The final stone' -e walrus stopped.txt)" = 0
