@@ -101,21 +101,21 @@ fn main() -> u8 {
 
   // A drawing only goes on a ticket once the stones have finished it, at that ticket's seed.
   claim before Ticket.code(sent) {
-    sent.secret is :note(_)
+    sent.subject is :note(_)
       or any Show.of(tried, tried_seed, _) returned some(_) {
-        tried == sent.subject() and tried_seed == sent.seed
+        tried == sent.subject and tried_seed == sent.seed
       }
   }
 
   options = cli.read<Options>(program) catch e { return cli.report(e) }
-  var seed = options.seed else 1, about = Subject.choose(seed, none)
+  var seed = options.seed else 1, about = Subject.portrait_for(seed)
   if options.ticket is some(code) {
     ticket = Ticket.read(code) else return refuse("that ticket is torn. Was all of it copied?")
-    (seed, about) = (ticket.seed, ticket.subject())
+    (seed, about) = (ticket.seed, ticket.subject)
   } else if options.message is some(typed) {
     message = Message(typed) catch e { return refuse("{e}") }
     if options.make_ticket {
-      Console.print(Ticket { seed, secret: :note(message) }.code())
+      Console.print(Ticket { seed, subject: :note(message) }.code())
       return 0
     }
 
@@ -135,7 +135,7 @@ fn main() -> u8 {
         return refuse(too_much)
       }
 
-      Console.print(Ticket { seed, secret: :drawing(drawing) }.code())
+      Console.print(Ticket { seed, subject: :drawing(drawing) }.code())
       return 0
     }
   }

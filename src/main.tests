@@ -353,7 +353,7 @@ test "a drawing that would take more than ten ends gets no frame and no ticket" 
 
 test "a homemade ticket that's too much to draw is refused too" with scenarios {
   text = scribble.replace("line", each("line", "curve"))
-  code = Ticket { seed: 1, secret: :drawing(Drawing(text)) }.code()
+  code = Ticket { seed: 1, subject: :drawing(Drawing(text)) }.code()
   with_program(() => expect_refused(run_command("-t {code}"), "too much to draw"))
 }
 
@@ -650,7 +650,7 @@ test "a hill's old ticket plays a hill with no knob on it" with scenarios {
 test "an old ticket still plays in ten ends, though its mended curve needs more" with scenarios {
   // With its old shape, this took just ten ends at seed 1, so it could be sent.
   zigzag = "name zigzag\n{zigzag_curve(54)}"
-  code = Ticket { seed: 1, secret: :drawing(Drawing(zigzag)) }.code()
+  code = Ticket { seed: 1, subject: :drawing(Drawing(zigzag)) }.code()
   with_program(() => {
     output = printed("--ticket {code}", "")
     expect output.contains("It is a drawing for you: ZIGZAG") and not output.contains("End 11:")

@@ -54,7 +54,7 @@ test "the stones draw every character, at its largest and its smallest" {
 fn read_back(note: Message) -> List<Text> {
   (count, zoom) = (note.lines().size, scale(note.lines()))
   var rows = List.filled(count, List<Point>())
-  for stroke in Subject.choose(1, note).picture() {
+  for stroke in Subject.note(note).picture() {
     if stroke.ink is not :giveaway { continue }
     for at in stroke.path {
       // The letters are inside the border and clear of the seal.

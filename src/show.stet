@@ -29,7 +29,8 @@ pub type Show {
   )
 
 pub fn Show.new(seed: u32, stage: Stage, message: Message? = none) -> Show {
-  Show.of(Subject.choose(seed, message), seed, stage) else panic("the stones reach every stroke")
+  about = message.map(note => Subject.note(note)) else Subject.portrait_for(seed)
+  Show.of(about, seed, stage) else panic("the stones reach every stroke")
 }
 
 // It can use no clock and no outside randomness, so its arguments decide everything. Returns none

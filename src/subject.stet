@@ -9,8 +9,7 @@ import ./portrait { Animal }
 pub type Subject = portrait(Animal) | note(Message) | drawing(Drawing)
 
 // Seed 1 is the walrus, and the next seeds go through the other animals.
-pub fn Subject.choose(seed: u32, message: Message?) -> Subject {
-  if message is some(note) { return :note(note) }
+pub fn Subject.portrait_for(seed: u32) -> Subject {
   :portrait(Animal.all[(Int(seed) - 1).floor_mod(Animal.all.size)])
 }
 

@@ -34,8 +34,8 @@ test "spaces and punctuation can't make a right guess wrong" {
     (Subject.note(Message("it's ok")), each("its ok", "It's O.K.", "maybe itsok")),
     (Subject.note(Message("dont go")), "Don't go!"),
     (Subject.note(Message("?")), "?"),
-    (Subject.choose(5, none), each("puffer fish", "a puffer fish", "puffer-fish?")),
-    (Subject.choose(4, none), "an owl's head"),
+    (Subject.portrait_for(5), each("puffer fish", "a puffer fish", "puffer-fish?")),
+    (Subject.portrait_for(4), "an owl's head"),
   )
   expect about.verdict(guess).starts_with("You guessed it")
 }
@@ -43,15 +43,15 @@ test "spaces and punctuation can't make a right guess wrong" {
 test "a guess with other letters, or with the answer inside its words, is wrong" {
   (about, guess) = each(
     (Subject.note(Message("it's ok")), each("it is ok", "bits ok")),
-    (Subject.choose(5, none), each("a fish", "fish puffer")),
-    (Subject.choose(4, none), each("a bowl", "slow lorry", "owls")),
+    (Subject.portrait_for(5), each("a fish", "fish puffer")),
+    (Subject.portrait_for(4), each("a bowl", "slow lorry", "owls")),
   )
   expect about.verdict(guess).starts_with("You guessed wrong")
 }
 
 test "words aren't run together to make a close guess" {
-  expect Subject.choose(4, none).verdict("the umpire").starts_with("You were close")
-  expect Subject.choose(4, none).verdict("the um pire").starts_with("You guessed wrong")
+  expect Subject.portrait_for(4).verdict("the umpire").starts_with("You were close")
+  expect Subject.portrait_for(4).verdict("the um pire").starts_with("You guessed wrong")
 }
 
 // Every list of up to four of these words. They're alike, so that a guess can have false starts.

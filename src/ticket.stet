@@ -7,25 +7,18 @@ import ./drawing { Drawing }
 import ./message { Message }
 import ./subject { Subject }
 
-pub type Secret = note(Message) | drawing(Drawing)
-
-pub data Ticket { seed: u32, secret: Secret }
+// A portrait needs no ticket, since its seed is all that there is to send.
+pub data Ticket { seed: u32, subject: Subject } where subject is not :portrait(_)
 
 // This comes before a drawing's text, and no message can start with it.
 const drawing_mark = "\n"
-
-pub fn Ticket.subject(self) -> Subject {
-  match @secret {
-    :note(note) => :note(note)
-    :drawing(drawing) => :drawing(drawing)
-  }
-}
 
 const unpadded = Base32Options { hex: false, padded: false }
 
 // The code is a checksum, and then the seed and the text, which are scrambled by that checksum.
 pub fn Ticket.code(self) -> Text {
-  text = match @secret {
+  text = match @subject {
+    :portrait(_) => panic("no ticket holds a portrait")
     :note(note) => copy note.text
     :drawing(drawing) => drawing_mark + drawing.text()
   }
@@ -49,12 +42,12 @@ pub fn Ticket.read(code: Str) -> Ticket? {
   if crc.crc32(0, contents) != checksum { return none }
 
   seed = try contents.be32(0)
-  secret = parse_secret(try contents[4..].utf8()) catch _ { return none }
-  Ticket { seed, secret }
+  subject = parse_subject(try contents[4..].utf8()) catch _ { return none }
+  Ticket { seed, subject }
 }
 
 // Anyone can make a ticket with the right checksum, so its text is held to the usual rules.
-fn parse_secret(text: Str) -> Secret {
+fn parse_subject(text: Str) -> Subject {
   if text.starts_with(drawing_mark) { :drawing(Drawing(text)) } else { :note(Message(text)) }
 }
 

@@ -8,13 +8,13 @@ table Word | text: Str {
 }
 
 test "a ticket reads back as it was written" (seed: u32, words: [Word; 3]) {
-  ticket = Ticket { seed, secret: :note(Message(words.map(word => word.text).join(" "))) }
+  ticket = Ticket { seed, subject: :note(Message(words.map(word => word.text).join(" "))) }
   expect Ticket.read(ticket.code()) == ticket
   expect Ticket.read(" {ticket.code().upper_ascii()}\n") == ticket
 }
 
 test "a ticket with one wrong letter, or without its end, is refused" {
-  code = Ticket { seed: 7, secret: :note(Message("see you at the rink")) }.code()
+  code = Ticket { seed: 7, subject: :note(Message("see you at the rink")) }.code()
   at = each(0..code.size)
   expect Ticket.read(code[..at]) is none
   for letter in "abcdefghijklmnopqrstuvwxyz234567!".chars {
@@ -24,19 +24,19 @@ test "a ticket with one wrong letter, or without its end, is refused" {
 }
 
 test "decoding a ticket's letters doesn't show its words" (seed: u32) {
-  code = Ticket { seed, secret: :note(Message("surprise birthday")) }.code()
+  code = Ticket { seed, subject: :note(Message("surprise birthday")) }.code()
   bytes = codec.from_base32_exact(code.upper_ascii(), unpadded) else panic("it's base 32")
   expect not bytes.contains("SURPRISE") and not bytes.contains("BIRTHDAY")
 }
 
 test "a ticket carries every character, and the message with the most bytes" {
   text = each("abcdefghijklmnopqrstuvwxyz0123456789", ".,!?'\"-+=:/()& <3 ’", "<3".repeat(36))
-  ticket = Ticket { seed: each(0, 4_294_967_295), secret: :note(Message(text)) }
+  ticket = Ticket { seed: each(0, 4_294_967_295), subject: :note(Message(text)) }
   expect Ticket.read(ticket.code()) == ticket
 }
 
 test "a message's ticket comes out as it always has" {
-  expect Ticket { seed: 1, secret: :note(Message("Pub at 8?")) }.code()
+  expect Ticket { seed: 1, subject: :note(Message("Pub at 8?")) }.code()
     == "4njm4jbl2janj7lqmcuou6uyrq3a"
 }
 
@@ -60,19 +60,19 @@ test "a drawing's ticket reads back as it was written" (
   lines = stencils.map(
     ((is_clue, stencil)) => (if is_clue { "clue " } else { "" }) + written(stencil)
   ) + names.map(name => "name a {name.text}")
-  ticket = Ticket { seed, secret: :drawing(Drawing("circle 1,2 3\n" + lines.join("\n"))) }
+  ticket = Ticket { seed, subject: :drawing(Drawing("circle 1,2 3\n" + lines.join("\n"))) }
   expect Ticket.read(ticket.code()) == ticket
 }
 
 test "a drawing's ticket shows none of it, and doesn't hold its comments" (seed: u32) {
-  code = Ticket { seed, secret: :drawing(Drawing(boat)) }.code()
+  code = Ticket { seed, subject: :drawing(Drawing(boat)) }.code()
   bytes = codec.from_base32_exact(code.upper_ascii(), unpadded) else panic("it's base 32")
   expect ["SAILING", "YACHT", "circle", "120,70"].all(part => not bytes.contains(part))
-  expect Ticket { seed, secret: :drawing(Drawing(boat.replace("Gran", "you"))) }.code() == code
+  expect Ticket { seed, subject: :drawing(Drawing(boat.replace("Gran", "you"))) }.code() == code
 }
 
 test "a drawing's ticket with a wrong letter, or without its end, is refused" {
-  code = Ticket { seed: 7, secret: :drawing(Drawing(boat)) }.code()
+  code = Ticket { seed: 7, subject: :drawing(Drawing(boat)) }.code()
   for at in 0..code.size {
     expect Ticket.read(code[..at]) is none
     expect Ticket.read("{code[..at]}{if code[at] == 'a' { "b" } else { "a" }}{code[at + 1..]}")
@@ -106,8 +106,8 @@ test "gaps anywhere in a ticket change nothing, whether it's whole or cut short"
   gaps: List<(u16, Gap)>,
   lost: u8,
 ) {
-  secret: Secret = if has_drawing { :drawing(Drawing(boat)) } else { :note(Message("Pub at 8?")) }
-  ticket = Ticket { seed, secret }
+  subject: Subject = if has_drawing { :drawing(Drawing(boat)) } else { :note(Message("Pub at 8?")) }
+  ticket = Ticket { seed, subject }
   code = ticket.code()
   for kept in [code.size, Int(lost) % code.size] {
     var pieces = code[..kept].char_list().map(letter => "{letter}")
