@@ -1,7 +1,5 @@
 import random
-import ./fixtures { portrait_game, small }
-import ./message { Message }
-import ./show { Show }
+import ./fixtures { note_show, portrait_game, small }
 
 fn drawn(draw: fn(edit Canvas)) -> Text {
   var canvas = Canvas(small.width, small.height(), :ice)
@@ -41,7 +39,7 @@ test "the ducks start to move in before the final stone" {
 }
 
 test "a duck comes on time where the stage holds the water back, and hovers until it can land" {
-  afternoon = Show(2, small, Message("Pub at 8?"))
+  afternoon = note_show("Pub at 8?", 2)
   (game, puddles) = (afternoon.game, afternoon.puddles)
   (tick, figures) = each(
     (duck_tick(game, puddles.thaw, 0) + flight_ticks, [`\v/`, "-v-"]),

@@ -1,6 +1,6 @@
 import random
 import ./drawing { Drawing }
-import ./fixtures { all_near, boat, many_sided_ring, rounded_box }
+import ./fixtures { all_near, boat, many_sided_ring, rounded_box, small }
 import ./picture { hand_drawn }
 
 fn picture_of(shapes: Str) -> Picture { picture(Drawing("name test\n{shapes}").shapes) }

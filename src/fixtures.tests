@@ -2,6 +2,7 @@
 import math { tau }
 import random
 import ./drawing { Drawing }
+import ./effort { full_effort }
 import ./game { Game }
 import ./geometry { Point, distance }
 import ./message { Message }
@@ -9,8 +10,9 @@ import ./picture { Picture, hand_drawn }
 import ./portrait { Animal }
 import ./revenge { Revenge }
 import ./sheet { Ink }
-import ./show { Show }
+import ./show { Booking, Show }
 import ./stage { Dot, Stage }
+import ./subject { Subject }
 
 // The stages of a terminal of 80 by 24, and of a pipe.
 pub const small = Stage.within(79, 23)
@@ -19,7 +21,7 @@ pub const piped = Stage.within(102, 33)
 pub fn portrait_game(animal: Animal, seed: Int) -> (Picture, Game) {
   var rng = random.new(seed)
   picture = hand_drawn(animal.portrait(), edit rng)
-  (picture, game.play(picture, game.full_effort, edit rng) else panic("they finish"))
+  (picture, game.play(picture, full_effort, edit rng) else panic("they finish"))
 }
 
 // Whether each of the points is within `gap` of one of the others. The gap can be up to 4.
@@ -78,8 +80,20 @@ pub fn has_duck(frame: Str) -> Bool {
   [`\_o<`, ">o_/", `\v/`, "-v-"].any(duck => frame.contains(duck))
 }
 
+fn booked(subject: Subject, seed: u32, stage: Stage) -> Show {
+  Show.of(Booking { seed, subject }, stage) else panic("it isn't too much to draw")
+}
+
+pub fn portrait_show(seed: u32, stage: Stage = small) -> Show {
+  booked(Subject.portrait_for(seed), seed, stage)
+}
+
+pub fn note_show(words: Str, seed: u32, stage: Stage = small) -> Show {
+  booked(:note(Message(words)), seed, stage)
+}
+
 pub fn drawing_show(text: Str, seed: u32, stage: Stage = small) -> Show {
-  Show.of(:drawing(Drawing(text)), seed, stage) else panic("it isn't too much to draw")
+  booked(:drawing(Drawing(text)), seed, stage)
 }
 
 pub type Kind = portrait | note | drawing
@@ -87,8 +101,8 @@ pub type Kind = portrait | note | drawing
 // The words are the note, or the boat's first name.
 pub fn show_of(kind: Kind, words: Str, seed: u32, stage: Stage) -> Show {
   match kind {
-    :portrait => Show(seed, stage)
-    :note => Show(seed, stage, Message(words))
+    :portrait => portrait_show(seed, stage)
+    :note => note_show(words, seed, stage)
     :drawing => drawing_show(boat.replace("sailing boat", words), seed, stage)
   }
 }

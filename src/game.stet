@@ -3,6 +3,7 @@ import random { Rng }
 import ./cast { Team, player }
 import ./conspiracy { Conspiracy, is_on_line }
 import ./crew { Crew }
+import ./effort { Effort }
 import ./geometry { Point, distance, full_turn, heading_of, point }
 import ./likeness { has_no_gaps, has_no_strays, is_in, is_waxed }
 import ./route { Move, covers }
@@ -40,13 +41,6 @@ spec fn is_final_throw(tape: Tape, tick: Size) -> Bool {
     })
     and (every mark in tape.wax { mark.tick < tick })
 }
-
-// How hard the stones try: the ends that they may take, the routes that they weigh up at a time,
-// and the least speed that they're thrown at, whatever their own.
-pub data Effort { most_ends: Size, most_routes: Size?, least_speed: Size = 0 }
-
-// Even the longest message takes fewer than half of these ends.
-pub const full_effort = Effort { most_ends: 30, most_routes: none }
 
 // Returns none if the stones run out of ends before they've finished the picture.
 pub fn play(take picture: Picture, effort: Effort, edit rng: Rng) -> Game? {

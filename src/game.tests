@@ -1,4 +1,5 @@
 import ./crew { running_speed }
+import ./effort { full_effort }
 import ./fixtures { expect_faithful, portrait_game }
 import ./picture { hand_drawn }
 import ./portrait { Animal }

@@ -5,7 +5,7 @@ import terminal
 import ./drawing { BadDrawing, Draft, Drawing }
 import ./message { Message }
 import ./projector { Pace, Projector }
-import ./show { Show }
+import ./show { Booking, Show }
 import ./stage { Stage, least_height, least_width }
 import ./subject { Subject }
 import ./surface
@@ -102,8 +102,8 @@ fn main() -> u8 {
   // A drawing only goes on a ticket once the stones have finished it, at that ticket's seed.
   claim before Ticket.code(sent) {
     sent.subject is :note(_)
-      or any Show.of(tried, tried_seed, _) returned some(_) {
-        tried == sent.subject and tried_seed == sent.seed
+      or any Show.of(tried, _) returned some(_) {
+        tried == Booking { seed: sent.seed, subject: sent.subject, is_from_ticket: false }
       }
   }
 
@@ -131,7 +131,8 @@ fn main() -> u8 {
     about = :drawing(drawing)
     if options.make_ticket {
       // The stones play the same match on every stage, so any will do to try it.
-      if Show.of(about, seed, Stage.within(least_width, least_height)) is none {
+      if Show.of(Booking { seed, subject: about }, Stage.within(least_width, least_height))
+          is none {
         return refuse(too_much)
       }
 
@@ -142,14 +143,8 @@ fn main() -> u8 {
 
   input = if options.no_questions or would_miss_questions() { none } else { some(io.stdin()) }
   var usher = Usher { projector: set_up(options), input }
-  stage = usher.projector.stage
-  planned = if options.ticket is none {
-    Show.of(about, seed, stage)
-  } else {
-    Show.of_ticket(about, seed, stage)
-  }
-
-  first = planned else return refuse(too_much)
+  booking = Booking { seed, subject: about, is_from_ticket: options.ticket is not none }
+  first = Show.of(booking, usher.projector.stage) else return refuse(too_much)
   usher.host(first, options.wax) catch e { return io.report(1, "stones: {e}") }
   0
 }

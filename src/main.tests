@@ -1,6 +1,6 @@
 import extra/tui
 import server/scenarios { CommandResult, HostProcess, run_command, start_command, write_file }
-import ./fixtures { boat, dots_in, has_duck, piped, small, zigzag_curve }
+import ./fixtures { boat, dots_in, has_duck, note_show, piped, portrait_show, small, zigzag_curve }
 
 fn with_program(scene: fn()) { scenarios.run(main, autostart: false, scene) }
 
@@ -242,7 +242,7 @@ test "any match asks once, when only the final stone is left" (seed: u32, has_no
       (false, piped, "\n\n"),
       (true, small, "\u{1b}[H"),
     ] {
-      afternoon = Show(seed, sized, if has_note { Message("hi") } else { none })
+      afternoon = if has_note { note_show("hi", seed, sized) } else { portrait_show(seed, sized) }
       process = start_command(
         "-s {seed} --speed 20 --color off" + if has_note { " -m hi" } else { "" },
         piped_input: "\nq\n".bytes,

@@ -1,4 +1,5 @@
 import random
+import ./effort { full_effort }
 import ./fixtures { expect_faithful }
 import ./game
 import ./geometry { rink_length }
@@ -31,7 +32,7 @@ fn random_message(length: Length, seed: u32) -> Message {
 fn expect_drawn(note: Message, seed: Int) {
   var rng = random.new(seed)
   wanted = hand_drawn(note.picture(), edit rng)
-  expect_faithful(wanted, game.play(wanted, game.full_effort, edit rng) else panic("they finish"))
+  expect_faithful(wanted, game.play(wanted, full_effort, edit rng) else panic("they finish"))
 }
 
 test "laying out a message loses no letter" (length: Length, seed: u32) {

@@ -1,7 +1,5 @@
 import ./canvas { is_dots }
-import ./fixtures { small }
-import ./message { Message }
-import ./show { Show }
+import ./fixtures { portrait_show, show_of, small }
 
 // The rink's wax, with everything else blanked out.
 fn wax_of(canvas: Canvas) -> List<List<Char>> {
@@ -11,8 +9,7 @@ fn wax_of(canvas: Canvas) -> List<List<Char>> {
 }
 
 test "the replay ends with the very dots that the flood revealed" {
-  afternoon =
-    Show(u32(each(1..=6)), small, if each(false, true) { Message("Pub at 8?") } else { none })
+  afternoon = show_of(each(:portrait, :note), "Pub at 8?", u32(each(1..=6)), small)
   played = afternoon.game
   var flooded = Canvas(small.width, small.height(), :ice)
   surface.draw_water(edit flooded, afternoon.puddles, afternoon.reveal_tick())
@@ -21,14 +18,14 @@ test "the replay ends with the very dots that the flood revealed" {
 }
 
 test "the replay starts on clean ice, and names the stone that draws first" {
-  played = Show(1, small).game
+  played = portrait_show(1).game
   first = played.tape.wax[0]
   expect wax_of(frame(played, small, first.tick - 1)).all(row => row.all(glyph => glyph == ' '))
   expect captions(played, first.tick).aside == "Crayon down: {player(first.stone).title}"
 }
 
 test "the replay shows a stone's wax in the color of its name" {
-  played = Show(1, small).game
+  played = portrait_show(1).game
   first = played.tape.wax[0].stone
   others_start = played.tape.wax.first_where(mark => mark.stone != first) else panic("they share")
   screen = frame(played, small, others_start.tick - 1).lines(true).join("")

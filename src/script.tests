@@ -1,5 +1,7 @@
 import ./drawing { Drawing }
-import ./fixtures { Kind, boat, dots_in, drawing_show, has_duck, piped, show_of, small }
+import ./fixtures {
+  Kind, boat, dots_in, drawing_show, has_duck, note_show, piped, portrait_show, show_of, small,
+}
 import ./message { Message }
 import ./stage { Stage, least_width }
 import ./subject { Subject }
@@ -39,20 +41,20 @@ test "nobody names the picture before the flood" (seed: u16, kind: Kind) {
 }
 
 test "the stones never repeat themselves, and most of them get a word in" {
-  said = Script(Show(u32(each(0..4)), small)).remarks
+  said = Script(portrait_show(u32(each(0..4)))).remarks
   expect Set.of(said.map(remark => remark.words)).size == said.size
   expect Set.of(said.map(remark => remark.speaker)).size >= 6
 }
 
 test "the size of the terminal changes neither the match nor its captions" {
-  (seed, note) = (u32(each(1, 21)), Message("Happy birthday Gran <3"))
-  (narrow, wide) = (Show(seed, small, note), Show(seed, Stage.within(200, 60), note))
+  (seed, note) = (u32(each(1, 21)), "Happy birthday Gran <3")
+  (narrow, wide) = (note_show(note, seed), note_show(note, seed, Stage.within(200, 60)))
   expect narrow.game.tape.wax == wide.game.tape.wax
   expect Script(narrow) == Script(wide)
 }
 
 test "until the flood, no caption or frame depends on the subject, except through the wax" {
-  afternoon = Show(u32(each(1..=2)), small, Message("zebra"))
+  afternoon = note_show("zebra", u32(each(1..=2)))
   var swapped = copy afternoon
   swapped.subject =
     each(Subject.portrait(:owl), Subject.note(Message("Pub at 8?")), Subject.drawing(Drawing(boat)))
@@ -70,7 +72,7 @@ fn frame_captioned(afternoon: Show, words: Str) -> List<Text>? {
 }
 
 test "wax that's only just under the shore isn't announced as a line" {
-  frame = frame_captioned(Show(115, small), "a white line") else panic("he notices")
+  frame = frame_captioned(portrait_show(115), "a white line") else panic("he notices")
   expect not dots_in(frame).is_empty()
 }
 
@@ -110,11 +112,11 @@ test "there's a duck in the frame whenever ducks are announced, on any stage" (
 }
 
 test "a stone that stops in the duck's corner doesn't hide it for the whole caption" {
-  expect_ducks_if_announced(Show(each(685, 815), small, Message("Pub at 8?")))
+  expect_ducks_if_announced(note_show("Pub at 8?", each(685, 815)))
 }
 
 test "the walrus's commentator points out a line and a curve when he always has" {
-  narration = Script(Show(1, each(small, piped))).narration
+  narration = Script(portrait_show(1, each(small, piped))).narration
   expect narration.size == 20
   expect narration[8..=10].map(line => (line.tick, line.words.first_bytes(12)))
     == [(1790, "Odd. There's"), (2190, "A line here,"), (2404, "Ducks are mo")]

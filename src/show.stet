@@ -2,8 +2,8 @@
 import random
 import ./actors
 import ./canvas { Canvas }
-import ./game { Effort, Game }
-import ./message { Message }
+import ./effort { Effort, tries }
+import ./game { Game }
 import ./picture { hand_drawn }
 import ./puddles { Puddles, are_dots_of }
 import ./revenge { Revenge, march_ticks }
@@ -12,6 +12,9 @@ import ./stage { Stage }
 import ./subject { Subject }
 import ./surface
 import ./thaw { Thaw, flood_ticks }
+
+// Which match to play.
+pub data Booking { seed: u32, subject: Subject, is_from_ticket: Bool = false }
 
 pub type Show {
   pub readonly seed: u32,
@@ -28,42 +31,27 @@ pub type Show {
     @puddles.stage,
   )
 
-pub fn Show.new(seed: u32, stage: Stage, message: Message? = none) -> Show {
-  about = message.map(note => Subject.note(note)) else Subject.portrait_for(seed)
-  Show.of(about, seed, stage) else panic("the stones reach every stroke")
-}
-
 // It can use no clock and no outside randomness, so its arguments decide everything. Returns none
 // if the subject is too much to draw.
-pub fn Show.of(about: Subject, seed: u32, stage: Stage) -> Show? uses nothing {
-  claim if about is :drawing(_) and result is some(show) { show.game.ends.size <= 10 }
+pub fn Show.of(booking: Booking, stage: Stage) -> Show? uses nothing {
+  claim if booking.subject is :drawing(_) and result is some(show) { show.game.ends.size <= 10 }
 
-  Show.attempt(about, seed, stage, about.effort())
+  for effort in tries(booking.subject, booking.is_from_ticket) {
+    if try_once(booking, stage, effort) is some(show) { return show }
+  }
+
+  none
 }
 
-// A stone that's any faster could stray too far in one step.
-const hardest_throw = 1500
-
-// A ticket may have been made when its curves had another shape, which just fitted in ten ends. It
-// still has to play, so the stones get a second try, and are thrown harder.
-pub fn Show.of_ticket(about: Subject, seed: u32, stage: Stage) -> Show? uses nothing {
-  claim if about is :drawing(_) and result is some(show) { show.game.ends.size <= 10 }
-
-  if Show.of(about, seed, stage) is some(show) { return show }
-  :drawing(drawing) = about else return none
-  if not drawing.shapes.any(shape => shape.figure is :curve(_)) { return none }
-  Show.attempt(about, seed, stage, Effort { ..about.effort(), least_speed: hardest_throw })
-}
-
-fn Show.attempt(about: Subject, seed: u32, stage: Stage, effort: Effort) -> Show? {
+fn try_once(booking: Booking, stage: Stage, effort: Effort) -> Show? {
   claim if result is some(show) { show.game.ends.size <= effort.most_ends }
 
-  var rng = random.new(seed)
+  var rng = random.new(booking.seed)
 
   revenge = Revenge.all[rng.below(Revenge.all.size)]
-  played = try game.play(hand_drawn(about.picture(), edit rng), effort, edit rng)
+  played = try game.play(hand_drawn(booking.subject.picture(), edit rng), effort, edit rng)
   puddles = Puddles(Thaw(played, edit rng), played.tape.wax, stage)
-  Show { seed, subject: about, game: played, puddles, revenge }
+  Show { seed: booking.seed, subject: booking.subject, game: played, puddles, revenge }
 }
 
 pub fn Show.reveal_tick(self) -> Size { @game.final_throw_tick + flood_ticks }

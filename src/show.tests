@@ -1,8 +1,9 @@
 import math { tau }
 import ./drawing { Drawing }
+import ./effort { hardest_throws }
 import ./fixtures {
-  Kind, boat, dots_in, drawing_show, expect_faithful, intended_picture, many_sided_ring, piped,
-  rounded_box, show_of, small, zigzag_curve,
+  Kind, boat, dots_in, drawing_show, expect_faithful, intended_picture, many_sided_ring, note_show,
+  piped, portrait_show, rounded_box, show_of, small, zigzag_curve,
 }
 import ./geometry { Point, distance, distance_to_boards, point }
 import ./portrait { Animal }
@@ -13,7 +14,7 @@ import ./tape { Mark }
 fn text_at(afternoon: Show, tick: Size) -> Text { afternoon.frame(tick).lines(false).join("\n") }
 
 test "the sideline changes with the afternoon" {
-  afternoon = Show(1, small)
+  afternoon = portrait_show(1)
   start = text_at(afternoon, 0)
   expect start.contains("COCOA!") and start.contains("o  O") and start.contains("( : )")
   expect text_at(afternoon, afternoon.game.boots_tick()).contains("BOOTS!")
@@ -24,7 +25,7 @@ test "the sideline changes with the afternoon" {
 
 test "every frame fits its stage" (seed: u16, spare_columns: u8, spare_rows: u8, moment: u16) {
   sized = Stage.within(79 + Int(spare_columns), 23 + Int(spare_rows))
-  afternoon = Show(seed, sized)
+  afternoon = portrait_show(seed, sized)
   lines = afternoon.frame(Int(moment) % (afternoon.last_tick() + 1)).lines(false)
   expect lines.size == sized.height()
   expect lines.all(line => line.char_count() <= sized.width)
@@ -33,14 +34,14 @@ test "every frame fits its stage" (seed: u16, spare_columns: u8, spare_rows: u8,
 test "the umpire gets every stone but the one that's out on the water" {
   (revenge, sign) =
     each((Revenge.teapots, "_nn_"), (Revenge.whiskers, "=<"), (Revenge.flowerpots, "*\\/*"))
-  afternoon = Show { ..Show(1, small), revenge }
+  afternoon = Show { ..portrait_show(1), revenge }
   expect text_at(afternoon, afternoon.revenge_tick()).count(sign) == 0
   expect text_at(afternoon, afternoon.last_tick()).count(sign) == 7
   expect text_at(afternoon, afternoon.last_tick()).contains("(^m^)")
 }
 
 test "the islands get a duck each, besides the four on the water" {
-  afternoon = Show { ..Show(1, small), revenge: :islands }
+  afternoon = Show { ..portrait_show(1), revenge: :islands }
   end = text_at(afternoon, afternoon.last_tick())
   expect end.count("\\_o<") + end.count(">o_/") == 7 + 4
 }
@@ -51,11 +52,11 @@ test "a show's stones draw its own subject" (seed: u32, kind: Kind) {
 }
 
 test "a fast stone doesn't start its line early" {
-  new_job = Message("Congratulations on your new job Sam!")
+  new_job = "Congratulations on your new job Sam!"
   afternoon = if each(true, false) {
-    Show(each(75, 117, 159), small, new_job)
+    note_show(new_job, each(75, 117, 159))
   } else {
-    Show(each(324, 334), small)
+    portrait_show(each(324, 334))
   }
 
   expect_faithful(intended_picture(afternoon), afternoon.game)
@@ -91,11 +92,11 @@ test "no frame before the final stone shows much of the picture, on any stage" (
 }
 
 test "the shares hold in dots, though a border has more of them to a step than a letter has" {
-  expect_secret_kept(Show(each(1, 21), each(small, piped), Message("Happy birthday Gran <3")))
+  expect_secret_kept(note_show("Happy birthday Gran <3", each(1, 21), each(small, piped)))
 }
 
 test "there's still something to guess from" {
-  afternoon = Show(u32(each(1..=6)), each(small, piped))
+  afternoon = portrait_show(u32(each(1..=6)), each(small, piped))
   shown = dots_at(afternoon, afternoon.game.final_throw_tick - 1)
   expect 5 * shown.size >= dots_at(afternoon, afternoon.reveal_tick()).size
 }
@@ -103,9 +104,9 @@ test "there's still something to guess from" {
 test "the flood shows every giveaway, and all the rest that no duck or stone is sitting on" {
   sized = each(small, piped, Stage.within(320, 80))
   afternoon = if each(true, false) {
-    Show(u32(each(1..=6)), sized)
+    portrait_show(u32(each(1..=6)), sized)
   } else {
-    Show(1, sized, Message("Congratulations on your new job Sam!"))
+    note_show("Congratulations on your new job Sam!", 1, sized)
   }
 
   revealed = dots_at(afternoon, afternoon.reveal_tick())
@@ -115,7 +116,7 @@ test "the flood shows every giveaway, and all the rest that no duck or stone is 
 }
 
 test "a frame's wax has been laid already, and has blue behind it" {
-  afternoon = Show(each(1, 2), small)
+  afternoon = portrait_show(each(1, 2))
   blues = ["25m", "26m", "32m"]
   for tick in 0..afternoon.reveal_tick() by 53 {
     expect dots_laid(afternoon, mark => mark.tick <= tick).has_all(dots_at(afternoon, tick))
@@ -126,7 +127,7 @@ test "a frame's wax has been laid already, and has blue behind it" {
 }
 
 test "no stone is thrown through one that has stopped on the hack" {
-  for sheet in Show(each(140, 3036), small).game.tape.snapshots {
+  for sheet in portrait_show(each(140, 3036)).game.tape.snapshots {
     throw = sheet.orders.throw else continue
     for id, stone in sheet.stones {
       if id != throw.stone and stone is some(other) { expect distance(other.at, hack) > 5.0 }
@@ -147,23 +148,23 @@ fn depth_in_boards(afternoon: Show) -> F64 {
 }
 
 test "a stone that shuns the house isn't swept through the boards behind it" {
-  expect depth_in_boards(Show(each(2215, 20_241), small)) < 2.0
+  expect depth_in_boards(portrait_show(each(2215, 20_241))) < 2.0
 }
 
 test "the boards keep every stone in" (seed: u32, has_note: Bool) {
-  afternoon = Show(seed, small, if has_note { Message("?") } else { none })
+  afternoon = if has_note { note_show("?", seed) } else { portrait_show(seed) }
   expect depth_in_boards(afternoon) < 2.0
 }
 
 // A ticket that has been sent should go on playing the match that its writer saw.
 test "a seed's stones travel as they did when these totals were recorded" {
   (afternoon, recorded) = each(
-    (Show(1, small), (3429, 1845, 352_919_042)),
-    (Show(4, small), (3268, 1995, 249_822_597)),
-    (Show(65, small), (2719, 1632, 240_197_405)),
-    (Show(1, small, Message("Pub at 8?")), (2553, 1623, 210_581_108)),
-    (Show(1, small, Message("Congratulations on the new job")), (5255, 2258, 443_923_898)),
-    (Show(1, small, Message("Congratulations! Love you Gran")), (4730, 2374, 449_083_846)),
+    (portrait_show(1), (3429, 1845, 352_919_042)),
+    (portrait_show(4), (3268, 1995, 249_822_597)),
+    (portrait_show(65), (2719, 1632, 240_197_405)),
+    (note_show("Pub at 8?", 1), (2553, 1623, 210_581_108)),
+    (note_show("Congratulations on the new job", 1), (5255, 2258, 443_923_898)),
+    (note_show("Congratulations! Love you Gran", 1), (4730, 2374, 449_083_846)),
     (drawing_show(boat, 1), (1724, 812, 125_843_511)),
     (drawing_show("name box\ncurve {rounded_box}", 1), (1202, 468, 58_376_374)),
   )
@@ -322,18 +323,20 @@ test "no duck sits on a drawing's top left corner" {
 }
 
 test "stones that are thrown harder for a ticket still draw it whole, and keep it secret" {
-  (about, seed) = (Subject.drawing(Drawing("name a\n{zigzag_curve(76)}")), u32(each(1..=4)))
-  expect Show.of(about, seed, small) is none
+  zigzag = Drawing("name a\n{zigzag_curve(76)}")
+  from_file = Booking { seed: u32(each(1..=4)), subject: :drawing(zigzag) }
+  expect Show.of(from_file, small) is none
 
-  afternoon = Show.of_ticket(about, seed, small) else panic("a ticket gets a second try")
+  from_ticket = Booking { ..from_file, is_from_ticket: true }
+  afternoon = Show.of(from_ticket, small) else panic("a ticket gets a second try")
   expect_faithful(intended_picture(afternoon), afternoon.game, has_clues: false)
   expect_secret_kept(afternoon)
   expect depth_in_boards(afternoon) < 2.0
 }
 
 test "a ticket gets no second try if it has no curve" {
-  about = Subject.drawing(Drawing("name a\n{zigzag_curve(90).replace("curve", "line")}"))
-  harder = Effort { ..about.effort(), least_speed: hardest_throw }
-  expect Show.attempt(about, 1, small, harder) is not none
-  expect Show.of_ticket(about, 1, small) is none
+  zigzag = Drawing("name a\n{zigzag_curve(90).replace("curve", "line")}")
+  booking = Booking { seed: 1, subject: :drawing(zigzag), is_from_ticket: true }
+  expect try_once(booking, small, hardest_throws) is not none
+  expect Show.of(booking, small) is none
 }

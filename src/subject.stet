@@ -1,7 +1,6 @@
 // What a match is secretly about.
 import ./drawing { Drawing }
 import ./easel
-import ./game { Effort, full_effort }
 import ./message { Message, spelling }
 import ./picture { Picture }
 import ./portrait { Animal }
@@ -19,12 +18,6 @@ pub fn Subject.picture(self) -> Picture {
     :note(note) => note.picture()
     :drawing(drawing) => easel.picture(drawing.shapes)
   }
-}
-
-// A drawing can have hundreds of strokes in one place, which are all about as good as each other.
-// Weighing up a route to each would take too long, and an ordinary drawing seldom needs many.
-pub fn Subject.effort(self) -> Effort {
-  if self is :drawing(_) { Effort { most_ends: 10, most_routes: 32 } } else { full_effort }
 }
 
 pub fn Subject.announcement(self) -> Text {

@@ -6,7 +6,7 @@ import ./message { Message }
 import ./projector { Projector, Reel }
 import ./replay
 import ./script { Captions, Script }
-import ./show { Show }
+import ./show { Booking, Show }
 import ./subject { Subject }
 import ./surface
 
@@ -61,19 +61,27 @@ fn Usher.ask_what_next(edit self, show: Show, was_replay: Bool, remark: Str) -> 
     @projector.prompt(backdrop, Captions { narration, aside: menu })
     match parse_choice(try @read_line()) {
       some(:replay) => return (show, true)
-      some(:next_match) => return (Show(show.seed +% 1, stage), false)
+      some(:next_match) => {
+        seed = show.seed +% 1
+        return (@book(seed, Subject.portrait_for(seed)), false)
+      }
       some(:smuggle(typed)) => {
         note = Message(typed) catch e {
           narration = "Sorry, {e}"
           continue
         }
 
-        return (Show(show.seed, stage, note), false)
+        return (@book(show.seed, :note(note)), false)
       }
       some(:quit) => return none
       none => narration = "The umpire can't find that in the rule book."
     }
   }
+}
+
+// The menu only offers portraits and messages, which are never too much to draw.
+fn Usher.book(self, seed: u32, subject: Subject) -> Show {
+  Show.of(Booking { seed, subject }, @projector.stage) else panic("the stones reach every stroke")
 }
 
 // Returns what to say about the spectator's guess.
