@@ -2,7 +2,7 @@
 import cli
 import io
 import terminal
-import ./drawing { BadDrawing, Draft, Drawing }
+import ./drawing { Draft, Drawing }
 import ./message { Message }
 import ./projector { Pace, Projector }
 import ./show { Booking, Show }
@@ -82,14 +82,58 @@ fn would_miss_questions() -> Bool {
   Terminal.is_terminal(:input) and not Terminal.is_terminal(:output)
 }
 
-fn refuse(reason: LogLine) -> u8 { io.report(2, "stones: {reason}") }
+type TornTicket {}
 
-const too_much: LogLine = "that's too much to draw in ten ends. Try fewer or shorter lines"
+TornTicket is Shown {
+  fn text(self) -> LogLine { "that ticket is torn. Was all of it copied?" }
+}
+
+// The match that the options ask for.
+fn read_booking(options: Options) -> Booking {
+  if options.ticket is some(code) {
+    ticket = Ticket.read(code) else fail TornTicket {}
+    return Booking { seed: ticket.seed, subject: ticket.subject, is_from_ticket: true }
+  }
+
+  seed = options.seed else 1
+  Booking { seed, subject: read_subject(options, seed) }
+}
+
+fn read_subject(options: Options, seed: u32) -> Subject {
+  if options.message is some(typed) { return :note(Message(typed)) }
+  if options.drawing is some(file) { return :drawing(read_drawing(file)) }
+  Subject.portrait_for(seed)
+}
 
 fn read_drawing(file: cli.File) -> Drawing {
   var draft = Draft()
   for piece in io.reader(file.path()) { draft.add(piece) }
   draft.finish()
+}
+
+fn refuse(reason: LogLine) -> u8 { io.report(2, "stones: {reason}") }
+
+fn report_unreadable(reason: io.Error) -> u8 { io.report(1, "stones: {reason}") }
+
+const too_much: LogLine = "that's too much to draw in ten ends. Try fewer or shorter lines"
+
+fn print_ticket(booking: Booking) -> u8 {
+  // Only a drawing can be too much. The stones play the same match on every stage, so any will do.
+  any_stage = Stage.within(least_width, least_height)
+  if booking.subject is :drawing(_) and Show.of(booking, any_stage) is none {
+    return refuse(too_much)
+  }
+
+  Console.print(Ticket { seed: booking.seed, subject: booking.subject }.code())
+  0
+}
+
+fn watch(booking: Booking, options: Options) -> u8 {
+  input = if options.no_questions or would_miss_questions() { none } else { some(io.stdin()) }
+  var usher = Usher { projector: set_up(options), input }
+  first = Show.of(booking, usher.projector.stage) else return refuse(too_much)
+  usher.host(first, options.wax) catch e { return report_unreadable(e) }
+  0
 }
 
 fn main() -> u8 {
@@ -99,7 +143,8 @@ fn main() -> u8 {
   // A refusal comes before any frame or ticket, and never partway through.
   claim if result == 2 { Usher.host never called and Ticket.code never called }
 
-  // A drawing only goes on a ticket once the stones have finished it, at that ticket's seed.
+  // A drawing only goes on a ticket once the stones have finished it, at that ticket's seed and
+  // with no second try.
   claim before Ticket.code(sent) {
     sent.subject is :note(_)
       or any Show.of(tried, _) returned some(_) {
@@ -108,43 +153,12 @@ fn main() -> u8 {
   }
 
   options = cli.read<Options>(program) catch e { return cli.report(e) }
-  var seed = options.seed else 1, about = Subject.portrait_for(seed)
-  if options.ticket is some(code) {
-    ticket = Ticket.read(code) else return refuse("that ticket is torn. Was all of it copied?")
-    (seed, about) = (ticket.seed, ticket.subject)
-  } else if options.message is some(typed) {
-    message = Message(typed) catch e { return refuse("{e}") }
-    if options.make_ticket {
-      Console.print(Ticket { seed, subject: :note(message) }.code())
-      return 0
-    }
-
-    about = :note(message)
-  } else if options.drawing is some(file) {
-    drawing = read_drawing(file) catch e {
-      return match e {
-        BadDrawing(bad) => refuse("{bad}")
-        io.Error(unreadable) => io.report(1, "stones: {unreadable}")
-      }
-    }
-
-    about = :drawing(drawing)
-    if options.make_ticket {
-      // The stones play the same match on every stage, so any will do to try it.
-      if Show.of(Booking { seed, subject: about }, Stage.within(least_width, least_height))
-          is none {
-        return refuse(too_much)
-      }
-
-      Console.print(Ticket { seed, subject: :drawing(drawing) }.code())
-      return 0
+  booking = read_booking(options) catch e {
+    return match e {
+      io.Error(unreadable) => report_unreadable(unreadable)
+      else => refuse("{e}")
     }
   }
 
-  input = if options.no_questions or would_miss_questions() { none } else { some(io.stdin()) }
-  var usher = Usher { projector: set_up(options), input }
-  booking = Booking { seed, subject: about, is_from_ticket: options.ticket is not none }
-  first = Show.of(booking, usher.projector.stage) else return refuse(too_much)
-  usher.host(first, options.wax) catch e { return io.report(1, "stones: {e}") }
-  0
+  if options.make_ticket { print_ticket(booking) } else { watch(booking, options) }
 }
