@@ -1,6 +1,7 @@
 // A spectator's own drawing, and the lines of text that it's written in. README.md has the format.
 import ./message { Message, Unwritable }
 import ./sheet { Ink }
+import ./words { has_words }
 
 const most_names = 3
 const most_points = 400
@@ -166,10 +167,7 @@ fn parse_name(typed: Str) -> Message {
   }
 
   // This looks at the spelling, where the 3 of a heart is no longer a digit.
-  if not name.text.bytes.any(byte => byte.is_letter() or byte.is_digit()) {
-    fail Fault.wordless_name
-  }
-
+  if not has_words(name.text) { fail Fault.wordless_name }
   name
 }
 

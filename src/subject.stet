@@ -4,6 +4,7 @@ import ./easel
 import ./message { Message, spelling }
 import ./picture { Picture }
 import ./portrait { Animal }
+import ./words { bare_words, gives_answer, is_in_word, mentions }
 
 pub type Subject = portrait(Animal) | note(Message) | drawing(Drawing)
 
@@ -96,38 +97,6 @@ pub fn Subject.verdict(self, guess: Str, had_hint: Bool = false) -> Str {
   }
 
   "You guessed wrong, but so did the ducks."
-}
-
-// Words are run together, so "puffer fish" is a pufferfish, but only whole ones, so "a bowl" isn't
-// an owl. Punctuation is ignored, unless it's all that the answer has.
-fn gives_answer(said: Str, answer: Str) -> Bool {
-  letters = bare_words(answer).replace(" ", "")
-  if letters.is_empty() { return mentions(said, answer) }
-
-  bare = bare_words(said)
-  words = bare.words().list()
-  for first in 0..words.size {
-    var rest = letters[..]
-    for word in words[first..] {
-      rest = rest.strip_prefix(word) else break
-      if rest.is_empty() { return true }
-    }
-  }
-
-  false
-}
-
-fn mentions(text: Str, phrase: Str) -> Bool { " {text} ".contains(" {phrase} ") }
-
-fn is_in_word(letter: Char) -> Bool { letter is 'A'..='Z' | '0'..='9' }
-
-fn bare_words(text: Str) -> Text {
-  var spaced = ""
-  for letter in text.chars {
-    spaced.push_char(if is_in_word(letter) { letter } else { ' ' })
-  }
-
-  spaced.words().list().join(" ")
 }
 
 expect Subject.portrait(:owl).verdict("An OWL?").starts_with("You guessed it")
