@@ -4,7 +4,7 @@ import ./easel
 import ./message { Message, spelling }
 import ./picture { Picture }
 import ./portrait { Animal }
-import ./words { bare_words, gives_answer, is_in_word, mentions }
+import ./words { bare_words, gives_answer, mentions }
 
 pub type Subject = portrait(Animal) | note(Message) | drawing(Drawing)
 
@@ -39,42 +39,12 @@ pub fn Subject.finishing_touch(self, stone: Str) -> Text {
 }
 
 // What a right guess has to say. Any of them will do.
-fn Subject.answers(self) -> List<Text> {
+pub fn Subject.answers(self) -> List<Text> {
   match self {
     :portrait(animal) => [spelling(animal.name)]
     :note(note) => [note.text]
     :drawing(drawing) => drawing.names.map(name => name.text)
   }
-}
-
-// What Dougal lets slip. It's none if that would be the secret itself, as with "A" or ":)".
-pub fn Subject.hint(self) -> Text? {
-  puzzle = hangman(@answers()[0])
-  if @answers().any(answer => gives_answer(puzzle, answer)) { return none }
-
-  kind = match self {
-    :portrait(_) => "an animal"
-    :note(_) => "a message"
-    :drawing(_) => "a drawing"
-  }
-
-  "Dougal cracks. It's {kind}: {puzzle}"
-}
-
-// Has a star for each letter and digit but the first.
-fn hangman(answer: Str) -> Text {
-  claim result.char_list().count(shown => shown is 'A'..='Z' | '0'..='9') <= 1
-
-  var puzzle = "", has_started = false
-  for letter in answer.chars {
-    invariant puzzle.char_list().count(shown => shown is 'A'..='Z' | '0'..='9')
-      <= if has_started { 1 } else { 0 }
-
-    puzzle.push_char(if has_started and is_in_word(letter) { '*' } else { letter })
-    if is_in_word(letter) { has_started = true }
-  }
-
-  puzzle
 }
 
 pub fn Subject.verdict(self, guess: Str, had_hint: Bool = false) -> Str {

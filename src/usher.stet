@@ -1,6 +1,7 @@
 // Takes a spectator through the afternoon: the match, a guess, and what to watch next.
 import io
 import ./canvas { Canvas }
+import ./dougal { hint_about, sealed_lips }
 import ./keyboard
 import ./message { Message }
 import ./projector { Projector, Reel }
@@ -17,8 +18,6 @@ const guess_prompt = Captions {
   narration: "One stone to go. Those misses can't be an accident. What are they drawing?",
   aside: "Type a guess, or hint, or just press Enter.",
 }
-
-const no_hint = "Dougal's lips are sealed."
 
 const menu = "Type r (replay with the wax), n (next match), m and a message, or q (quit)."
 
@@ -107,17 +106,17 @@ fn Usher.play_match(edit self, show: Show) -> Text {
   }
 
   // Dougal has to be asked, and he cracks only once.
-  claim before Subject.hint {
+  claim before hint_about {
     last Usher.read_line returned some(line) and asks_for_hint(line)
   }
 
-  claim before Subject.hint { Subject.hint never returned some(_) }
+  claim before hint_about { hint_about never returned some(_) }
 
   // What's judged is the line that closed the question, and Agnes knows whether he cracked.
   claim before Subject.verdict(_, judged, was_helped) {
     last Usher.read_line returned line
       and judged == (line else "")
-      and was_helped == (Subject.hint returned some(_))
+      and was_helped == (hint_about returned some(_))
   }
 
   script = Script(show)
@@ -140,14 +139,14 @@ fn Usher.ask_for_guess(edit self, backdrop: Canvas, about: Subject) -> (Text, Bo
     line = @read_line() else ""
     if not asks_for_hint(line) { return (line, had_hint) }
 
-    if not had_hint and about.hint() is some(hint) {
+    if not had_hint and hint_about(about) is some(hint) {
       had_hint = true
       captions.narration = hint
       @projector.reply(backdrop, captions, hint)
     } else {
       // This goes on the second line, so that a hint stays on the first.
-      refusal = Captions { ..captions, aside: "{no_hint} {captions.aside}" }
-      @projector.reply(backdrop, refusal, no_hint)
+      refusal = Captions { ..captions, aside: "{sealed_lips} {captions.aside}" }
+      @projector.reply(backdrop, refusal, sealed_lips)
     }
   }
 }
