@@ -10,6 +10,7 @@ import ./script { Captions, Script }
 import ./show { Booking, Show }
 import ./subject { Subject }
 import ./surface
+import ./verdict
 
 // `input` is none if the spectator isn't to be asked anything, or has no more to say.
 pub data Usher { projector: Projector, input: io.Reader? }
@@ -113,7 +114,7 @@ fn Usher.play_match(edit self, show: Show) -> Text {
   claim before hint_about { hint_about never returned some(_) }
 
   // What's judged is the line that closed the question, and Agnes knows whether he cracked.
-  claim before Subject.verdict(_, judged, was_helped) {
+  claim before verdict.judge(_, judged, was_helped) {
     last Usher.read_line returned line
       and judged == (line else "")
       and was_helped == (hint_about returned some(_))
@@ -128,7 +129,7 @@ fn Usher.play_match(edit self, show: Show) -> Text {
 
   finale = Reel { ..build_up, from: pause + 1, to: show.last_tick(), ticks_per_frame: 3 }
   @play(finale, tick => (show.frame(tick), script.captions(tick)))
-  "That was match {show.seed}. {show.subject.verdict(guess, had_hint)}"
+  "That was match {show.seed}. {verdict.judge(show.subject, guess, had_hint)}"
 }
 
 // Returns the guess, which is blank if there's none, and whether Dougal gave a hint before it.

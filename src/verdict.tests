@@ -1,4 +1,10 @@
+import ./drawing { Drawing }
 import ./fixtures { boat }
+import ./message { Message }
+import ./portrait { Animal }
+
+// The verdict for someone who had no hint.
+fn verdict_on(about: Subject, guess: Str) -> Str { judge(about, guess, had_hint: false) }
 
 const near_words = ["umpire", "ref", "face", "portrait", "message", "note", "letter", "word"]
 
@@ -6,7 +12,7 @@ test "an animal's name is right, whatever punctuation is around it" {
   animal = each(Animal.all)
   guess =
     each("", "a ", "(", "“", "umpire/") + animal.name + each("", ", maybe", "'s head", ")", "…")
-  expect Subject.portrait(animal).verdict(guess).starts_with("You guessed it")
+  expect verdict_on(Subject.portrait(animal), guess).starts_with("You guessed it")
 }
 
 test "a message is right, if it's typed as it was sent" {
@@ -15,18 +21,22 @@ test "a message is right, if it's typed as it was sent" {
   if typed.is_blank() { return }
 
   about = Subject.note(Message(typed))
-  expect about.verdict(typed).starts_with("You guessed it")
-  expect about.verdict("maybe {typed}").starts_with("You guessed it")
-  expect about.verdict("a hat!").starts_with("You guessed wrong")
+  expect verdict_on(about, typed).starts_with("You guessed it")
+  expect verdict_on(about, "maybe {typed}").starts_with("You guessed it")
+  expect verdict_on(about, "a hat!").starts_with("You guessed wrong")
+}
+
+test "another word for the umpire is close" {
+  expect verdict_on(Subject.portrait(:walrus), "the referee").starts_with("You were close")
 }
 
 test "a word that's close doesn't count inside another word" {
   index = each(0..near_words.size)
   word = near_words[index]
   about = if index < 4 { Subject.portrait(:owl) } else { Subject.note(Message("hi")) }
-  expect about.verdict("a {word}, maybe").starts_with("You were close")
-  expect about.verdict("some {word}s").starts_with("You were close")
-  expect about.verdict(each("s{word}", "{word}fish")).starts_with("You guessed wrong")
+  expect verdict_on(about, "a {word}, maybe").starts_with("You were close")
+  expect verdict_on(about, "some {word}s").starts_with("You were close")
+  expect verdict_on(about, each("s{word}", "{word}fish")).starts_with("You guessed wrong")
 }
 
 test "spaces and punctuation can't make a right guess wrong" {
@@ -35,9 +45,12 @@ test "spaces and punctuation can't make a right guess wrong" {
     (Subject.note(Message("dont go")), "Don't go!"),
     (Subject.note(Message("?")), "?"),
     (Subject.portrait_for(5), each("puffer fish", "a puffer fish", "puffer-fish?")),
-    (Subject.portrait_for(4), "an owl's head"),
+    (Subject.portrait_for(4), each("an owl's head", "An OWL?")),
+    (Subject.portrait(:walrus), "a walrus, I think"),
+    (Subject.note(Message("hi bob!")), "hi  Bob"),
+    (Subject.note(Message("Gran <3")), "Gran <3"),
   )
-  expect about.verdict(guess).starts_with("You guessed it")
+  expect verdict_on(about, guess).starts_with("You guessed it")
 }
 
 test "a guess with other letters, or with the answer inside its words, is wrong" {
@@ -45,13 +58,15 @@ test "a guess with other letters, or with the answer inside its words, is wrong"
     (Subject.note(Message("it's ok")), each("it is ok", "bits ok")),
     (Subject.portrait_for(5), each("a fish", "fish puffer")),
     (Subject.portrait_for(4), each("a bowl", "slow lorry", "owls")),
+    (Subject.portrait(:walrus), "a firefly"),
+    (Subject.note(Message("?")), each("a hat", "!")),
   )
-  expect about.verdict(guess).starts_with("You guessed wrong")
+  expect verdict_on(about, guess).starts_with("You guessed wrong")
 }
 
 test "words aren't run together to make a close guess" {
-  expect Subject.portrait_for(4).verdict("the umpire").starts_with("You were close")
-  expect Subject.portrait_for(4).verdict("the um pire").starts_with("You guessed wrong")
+  expect verdict_on(Subject.portrait_for(4), "the umpire").starts_with("You were close")
+  expect verdict_on(Subject.portrait_for(4), "the um pire").starts_with("You guessed wrong")
 }
 
 // Every list of up to four of these words. They're alike, so that a guess can have false starts.
@@ -82,7 +97,8 @@ test "a guess is right just when a row of its words runs together into the answe
   about = Subject.note(Message(letters.char_list().map(c => "{c}").join(each("", " ", "'"))))
   gap = each(" ", "’", " - ")
   for words in small_guesses() {
-    expect about.verdict(words.join(gap)).starts_with("You guessed it") == is_right(words, letters)
+    expect verdict_on(about, words.join(gap)).starts_with("You guessed it")
+      == is_right(words, letters)
   }
 }
 
@@ -95,12 +111,12 @@ test "any of a drawing's names is right, and a word for a drawing is close" {
       "You guessed wrong",
     ),
   )
-  expect Subject.drawing(Drawing(boat)).verdict(guess).starts_with(verdict)
+  expect verdict_on(Subject.drawing(Drawing(boat)), guess).starts_with(verdict)
 }
 
 test "a hint changes the verdict on a right guess, and no other" {
   about = Subject.portrait(:owl)
-  expect about.verdict("owl", had_hint: true) == "You guessed it! Agnes knows exactly who talked."
+  expect judge(about, "owl", had_hint: true) == "You guessed it! Agnes knows exactly who talked."
   guess = each("", "the umpire", "a hat")
-  expect about.verdict(guess, had_hint: true) == about.verdict(guess)
+  expect judge(about, guess, had_hint: true) == verdict_on(about, guess)
 }
