@@ -50,7 +50,7 @@ pub fn picture(shapes: [Shape]) -> Picture {
 fn path_of(figure: Figure) -> Path {
   match figure {
     :line(knots) => without_repeats(knots)
-    :curve(knots) => spline.through(without_repeats(knots))
+    :curve(knots) => spline.curve(without_repeats(knots))
     :circle((x, y), radius) => oval(F64(x), F64(y), F64(radius), F64(radius))
   }
 }

@@ -1,5 +1,6 @@
 // Letters that a stone can draw. Each is a few smooth strokes, since a stone can't turn a corner.
-import ./picture { Path, curve }
+import ./picture { Path }
+import ./spline { legacy_curve }
 
 pub const glyph_width = 6.0
 pub const glyph_height = 8.0
@@ -68,6 +69,7 @@ pub fn can_draw(letter: Char) -> Bool { outline(letter) is not none }
 pub fn glyph(letter: Char) -> List<Path>? {
   text = try outline(letter)
   if text.is_empty() { return [] }
-  text.split(',')
-    .map(stroke => curve(stroke.words().map(knot => { (F64(knot[0] - '0'), F64(knot[1] - '0')) })))
+  text.split(',').map(stroke => legacy_curve(stroke.words().map(parse_knot)))
 }
+
+fn parse_knot(digits: Str) -> (F64, F64) { (F64(digits[0] - '0'), F64(digits[1] - '0')) }

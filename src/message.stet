@@ -2,7 +2,8 @@
 import system
 import ./font { can_draw, glyph, glyph_height, glyph_width }
 import ./geometry { Point, point }
-import ./picture { Path, Picture, curve, oval, strokes }
+import ./picture { Path, Picture, oval, strokes }
+import ./spline { legacy_curve }
 
 // Three lines of twelve are as much as can be read in a terminal of 80 by 24.
 pub const most_characters = 36
@@ -140,16 +141,16 @@ fn stationery() -> Picture {
   strokes(:outline, [
     wave(9.0),
     wave(91.0),
-    curve([(-96, 9), (-102, 22), (-97, 36), (-102, 50), (-97, 64), (-102, 78), (-96, 91)]),
+    legacy_curve([(-96, 9), (-102, 22), (-97, 36), (-102, 50), (-97, 64), (-102, 78), (-96, 91)]),
     oval(86.0, 50.0, 11.0, 11.0),
-    curve([(72, 9), (84, 16), (80, 28), (86, 39)]),
-    curve([(82, 61), (79, 76), (72, 91)]),
-    curve([(90, 61), (93, 72), (101, 80)]),
+    legacy_curve([(72, 9), (84, 16), (80, 28), (86, 39)]),
+    legacy_curve([(82, 61), (79, 76), (72, 91)]),
+    legacy_curve([(90, 61), (93, 72), (101, 80)]),
   ])
 }
 
 fn wave(y: F64) -> Path {
-  curve(
+  legacy_curve(
     List.filled_by(13, crest => (-96.0 + 14.0 * F64(crest), y + [0.0, 2.5, 0.0, -2.5][crest % 4]))
   )
 }

@@ -1,8 +1,9 @@
 import ./geometry { Heading }
-import ./picture { curve, strokes }
+import ./picture { strokes }
+import ./spline { legacy_curve }
 
 fn arch() -> Stroke {
-  strokes(:outline, [curve([(-20, 60), (0, 35), (20, 60)])])[0]
+  strokes(:outline, [legacy_curve([(-20, 60), (0, 35), (20, 60)])])[0]
 }
 
 fn stone_heading(heading: Heading) -> Stone {
