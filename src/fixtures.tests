@@ -107,6 +107,16 @@ pub fn show_of(kind: Kind, words: Str, seed: u32, stage: Stage) -> Show {
   }
 }
 
+// Generated points are digits times a scale. Those that are a few apart make tiny shapes, next to
+// ones that are hundreds apart.
+pub type Digit = Int where 0 <= it <= 9
+
+pub table Scale | times: Int {
+  tiny          | 1
+  small         | 5
+  large         | 111
+}
+
 // A line through 200 points around a circle, and back to the first.
 pub fn many_sided_ring() -> Text {
   knots = List.filled_by(201, i => {

@@ -2,8 +2,8 @@ import math { tau }
 import ./drawing { Drawing }
 import ./effort { hardest_throws }
 import ./fixtures {
-  Kind, boat, dots_in, drawing_show, expect_faithful, intended_picture, many_sided_ring, note_show,
-  piped, portrait_show, rounded_box, show_of, small, zigzag_curve,
+  Digit, Kind, boat, dots_in, drawing_show, expect_faithful, intended_picture, many_sided_ring,
+  note_show, piped, portrait_show, rounded_box, show_of, small, zigzag_curve,
 }
 import ./geometry { Point, distance, distance_to_boards, point }
 import ./portrait { Animal }
@@ -262,13 +262,13 @@ test "a drawing that's one line, and longer than a portrait's lines together, is
   expect drawing_show("name snail\ncurve {spiral.join(" ")}", u32(each(1..=3))).game.ends.size <= 5
 }
 
-type Digit = Int where 0 <= it <= 9
 type Offsets = List<(Digit, Digit)> where it.size <= 4
 
-table Scale | times: Int {
-  tiny      | 1
-  small     | 6
-  large     | 50
+// A doodle starts up to 540 from the origin, so it has less room to grow than a Scale takes.
+table Zoom | times: Int {
+  tiny     | 1
+  small    | 6
+  large    | 50
 }
 
 type Keyword = line | curve | circle
@@ -277,7 +277,7 @@ data Doodle {
   is_clue: Bool,
   keyword: Keyword,
   corner: (Digit, Digit),
-  scale: Scale,
+  zoom: Zoom,
   offsets: Offsets,
 }
 
@@ -285,11 +285,11 @@ type Doodles = List<Doodle> where it.size <= 6
 
 fn Doodle.text(self) -> Text {
   knots = ([(0, 0), (1, 1)] + @offsets.map(((x, y)) => (Int(x), Int(y)))).map(((x, y)) => {
-    "{60 * @corner.0 + x * @scale.times},{60 * @corner.1 + y * @scale.times}"
+    "{60 * @corner.0 + x * @zoom.times},{60 * @corner.1 + y * @zoom.times}"
   })
 
   parts = if @keyword is :circle {
-    "{knots[0]} {@scale.times * knots.size}"
+    "{knots[0]} {@zoom.times * knots.size}"
   } else {
     knots.join(" ")
   }
