@@ -5,9 +5,12 @@ import ./geometry { Point, point }
 import ./picture { Path, Picture, oval, strokes }
 import ./spline { legacy_curve }
 
-// Three lines of twelve are as much as can be read in a terminal of 80 by 24.
+// Any message fits on three lines of twelve.
 pub const most_characters = 36
 const most_lines = 3
+
+// A line may run past twelve to keep words whole. Any longer than this, and its letters would be
+// too small to read in a terminal of 80 by 24.
 const longest_line = 15
 
 // The text is in capitals, with single spaces between its words.
@@ -51,46 +54,16 @@ const page_size = point(154.0, 64.0)
 const advance = glyph_width + 3.0
 const line_height = glyph_height + 3.5
 
-// Breaks the text between words, in the way that makes the letters largest.
-fn Message.lines(self) -> List<Text> {
-  layouts = List
-    .filled_by(longest_line, extra => wrapped(@text, extra + 1))
-    .filter(lines => lines.size <= most_lines and widest(lines) <= longest_line)
-  layouts.max_by(lines => min(scale(lines).x, scale(lines).y)) else with_words_split(@text)
-}
+// Splits as few words as it can, and then makes the letters largest. The second search could do
+// that for any message, but it breaks ties differently, and a ticket that has been sent has to keep
+// its layout.
+fn Message.lines(self) -> List<Text> { in_whole_words(@text) else with_words_split(@text) }
 
-data Layout { lines: List<Text>, split_words: Size }
-
-// Splits as few words as it can, and then makes the letters largest. Between layouts that tie, it
-// takes the one with the fewest pieces of words, then the narrowest, and then the top-heaviest.
-fn with_words_split(text: Str) -> List<Text> {
-  letters = text.char_list()
-  var layouts = List<Layout>()
-  for first in reverse 1..=letters.size {
-    for second in reverse first..=letters.size {
-      lines = [letters[..first], letters[first..second], letters[second..]]
-        .map(line => Text(line.map(letter => "{letter}").join("").trim()))
-        .filter(line => not line.is_empty())
-      if widest(lines) > longest_line { continue }
-
-      split = Set.of([first, second].filter_map(at => word_split_at(letters, at)))
-      layouts.push(Layout { lines, split_words: split.size })
-    }
-  }
-
-  best = layouts.min_by(layout => {
-    zoom = scale(layout.lines)
-    pieces = layout.lines.sum(line => line.words().count())
-    (layout.split_words, -zoom.x, -zoom.y, pieces, widest(layout.lines))
-  }) else panic("any message fits on three lines of twelve")
-
-  best.lines
-}
-
-// Which word would be split by a line that ends after so many letters, if any would.
-fn word_split_at(letters: [Char], at: Size) -> Size? {
-  if at == letters.size or letters[at - 1] == ' ' or letters[at] == ' ' { return none }
-  letters[..at].count(letter => letter == ' ')
+// Wraps the words at every width. Between layouts that tie, it takes the one that was wrapped
+// narrowest. Returns none if a word has to be split.
+fn in_whole_words(text: Str) -> List<Text>? {
+  layouts = List.filled_by(longest_line, extra => wrapped(text, extra + 1)).filter(fits)
+  layouts.max_by(lines => scale(lines).x)
 }
 
 fn wrapped(text: Str, width: Size) -> List<Text> {
@@ -106,13 +79,71 @@ fn wrapped(text: Str, width: Size) -> List<Text> {
   lines
 }
 
+data Layout { lines: List<Text>, split_words: Size }
+
+// Ends the lines at every letter. Between layouts that tie, it takes the one with the tallest
+// letters, then the fewest pieces of words, then the narrowest, and then the top-heaviest.
+fn with_words_split(text: Str) -> List<Text> {
+  letters = text.char_list()
+  var layouts = List<Layout>()
+  for ends in line_ends(most_lines, 1, letters.size) {
+    lines = lines_ending_at(ends, letters)
+    if not fits(lines) { continue }
+
+    split = Set.of(ends.filter_map(at => word_split_at(letters, at)))
+    layouts.push(Layout { lines, split_words: split.size })
+  }
+
+  best = layouts.min_by(layout => {
+    zoom = scale(layout.lines)
+    pieces = layout.lines.sum(line => line.words().count())
+    (layout.split_words, -zoom.x, -zoom.y, pieces, widest(layout.lines))
+  }) else panic("any message fits on three lines of twelve")
+
+  best.lines
+}
+
+// Every way for so many lines to end, at `earliest` or later, with the top-heaviest first. The last
+// line always ends at `last`, and a line may be empty.
+fn line_ends(lines: Size, earliest: Size, last: Size) -> List<List<Size>> {
+  if lines == 1 { return [[last]] }
+
+  var ways = List<List<Size>>()
+  for end in reverse earliest..=last {
+    for later in line_ends(lines - 1, end, last) { ways.push([end] + later) }
+  }
+
+  ways
+}
+
+// Leaves out the spaces at each end of a line, and any line that's empty.
+fn lines_ending_at(ends: [Size], letters: [Char]) -> List<Text> {
+  var lines = List<Text>(), start = 0
+  for end in ends {
+    var line = ""
+    for letter in letters[start..end] { line.push_char(letter) }
+    if not line.is_blank() { lines.push(line.trim()) }
+    start = end
+  }
+
+  lines
+}
+
+// Which word would be split by a line that ends after so many letters, if any would.
+fn word_split_at(letters: [Char], at: Size) -> Size? {
+  if at == letters.size or letters[at - 1] == ' ' or letters[at] == ' ' { return none }
+  letters[..at].count(letter => letter == ' ')
+}
+
+fn fits(lines: [Text]) -> Bool { lines.size <= most_lines and widest(lines) <= longest_line }
+
 fn widest(lines: [Text]) -> Size { lines.map(line => line.char_count()).max() else 0 }
 
 fn line_width(letters: Size) -> F64 { F64(letters - 1) * advance + glyph_width }
 
 fn block_height(lines: Size) -> F64 { F64(lines - 1) * line_height + glyph_height }
 
-// Fills the page, but keeps the letters in proportion.
+// Fills the page, but never squashes a letter, or stretches it to more than twice its height.
 fn scale(lines: [Text]) -> Point {
   across = page_size.x / line_width(widest(lines))
   down = page_size.y / block_height(lines.size)

@@ -147,6 +147,12 @@ test "a word that would fit whole isn't split because another has to be" {
   expect read_back(Message("W".repeat(36))) == List.filled(3, "W".repeat(12))
 }
 
+test "whole words keep their layout, though the search that splits words would choose another" {
+  note = Message("Congratulations to you all")
+  expect note.lines() == ["CONGRATULATIONS", "TO YOU", "ALL"]
+  expect with_words_split(note.text) == ["CONGRATULATIONS", "TO YOU ALL"]
+}
+
 type WordLength = Int where 1 <= it <= 20
 type WordLengths = List<WordLength> where 1 <= it.size <= 8
 
