@@ -151,7 +151,7 @@ pub fn draw_ducks(edit canvas: Canvas, stage: Stage, game: Game, puddles: Puddle
     (column, row) = stage.cell_of(berth)
 
     // If this stage holds the water back, the duck hovers over its berth until it can land.
-    has_water = puddles.thaw.is_wet(puddles.thaw.spot(berth), tick, puddles.ceiling)
+    has_water = puddles.thaw.is_wet(puddles.thaw.spot(berth), tick, puddles.dot_limit)
     if flown < flight_ticks or not has_water {
       left = max(flight_ticks - flown, 0)
       wings = if flown / 10 % 2 == 0 { "\\v/" } else { "-v-" }

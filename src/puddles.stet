@@ -1,12 +1,15 @@
 // The thaw as one stage shows it. The thaw counts the stones' steps, but a spectator counts dots: a
-// fast step makes several, and slow ones share one. So each stage has a ceiling for the water,
-// which keeps the secret in dots too. The stones don't depend on the stage.
+// fast step makes several, and slow ones share one. So each stage has its own limit for the
+// water, which keeps the secret in dots too. The stones don't depend on the stage.
 import ./stage { Dot, Stage, cell_of_dot }
 import ./tape { Mark }
-import ./thaw { Level, Spot, Thaw, highest_level }
+import ./thaw { Spot, Thaw }
+import ./waterline { Level, Sample, highest_safe_level, is_safe_level }
 
 // A dot that has wax, with the spot of the cell that it's in.
 data Speck { dot: Dot, spot: Spot, is_giveaway: Bool }
+
+fn Speck.sample(self) -> Sample { Sample { height: @spot.height, is_giveaway: @is_giveaway } }
 
 pub type Puddles {
   pub readonly stage: Stage,
@@ -14,20 +17,15 @@ pub type Puddles {
   // The spot at the center of each cell of the ice, row by row.
   spots: List<List<Spot>>,
   specks: List<Speck>,
-  pub readonly ceiling: Level,
+  // The highest level that keeps the secret in dots. The water is held there until the final throw.
+  pub readonly dot_limit: Level,
   // The dots that the whole picture has, and those of its giveaways.
   pub readonly wax: Set<Dot>,
   pub readonly giveaways: Set<Dot>,
 }
   claim @specks.map(speck => speck.dot) == @wax.keys()
   claim every speck in @specks { speck.is_giveaway == @giveaways.has(speck.dot) }
-  claim is_safe(@specks, @ceiling)
-
-spec fn is_safe(specks: [Speck], level: Int) -> Bool {
-  3 * specks.count(speck => speck.spot.height < level) <= specks.size
-    and 20 * specks.count(speck => speck.spot.height < level and speck.is_giveaway)
-      <= specks.count(speck => speck.is_giveaway)
-}
+  claim is_safe_level(@specks.map(speck => speck.sample()), @dot_limit)
 
 // These are at most a third of the picture's dots, and at most a twentieth of its giveaways.
 pub spec fn Puddles.keeps_secret(self, shown: [Dot]) -> Bool {
@@ -63,7 +61,8 @@ pub fn Puddles.new(take thaw: Thaw, marks: [Mark], stage: Stage) -> Puddles {
     }
   })
 
-  Puddles { stage, thaw, spots, ceiling: safe_ceiling(specks), specks, wax, giveaways }
+  dot_limit = highest_safe_level(specks.map(speck => speck.sample()), :dots)
+  Puddles { stage, thaw, spots, dot_limit, specks, wax, giveaways }
 }
 
 fn dots_of(stage: Stage, marks: [Mark]) -> Set<Dot> {
@@ -74,25 +73,10 @@ fn dots_of(stage: Stage, marks: [Mark]) -> Set<Dot> {
   dots
 }
 
-// It stops a little short of a third, since the ducks and the final stone hide a few dots at the
-// end.
-fn safe_ceiling(specks: [Speck]) -> Level {
-  claim is_safe(specks, result)
-
-  all_giveaways = specks.count(speck => speck.is_giveaway)
-  for level in reverse 1..highest_level {
-    shown = specks.count(speck => speck.spot.height < level)
-    given_away = specks.count(speck => speck.spot.height < level and speck.is_giveaway)
-    if 100 * shown <= 32 * specks.size and given_away <= all_giveaways / 20 { return level }
-  }
-
-  0
-}
-
 // Returns none for a cell that isn't on the ice.
 pub fn Puddles.is_wet(self, column: Int, row: Int, tick: Size) -> Bool? {
   spot = try @spots.get(row - @stage.top)?.get(column - @stage.left)
-  @thaw.is_wet(spot, tick, @ceiling)
+  @thaw.is_wet(spot, tick, @dot_limit)
 }
 
 // The dots of the wax that the thaw has reached, in the cells that are under water.
@@ -100,21 +84,27 @@ pub fn Puddles.visible_dots(self, tick: Size) -> List<Dot> {
   claim every dot in result { @wax.has(dot) }
   claim if tick < @thaw.final_throw_tick { @keeps_secret(result) }
 
-  // Those frames all draw from the specks that `is_safe` counts, so they can't add up to more.
+  // Those frames all draw from the specks below the limit, so they can't add up to more.
   claim if tick < @thaw.final_throw_tick {
     every dot in result {
-      any speck in @specks { speck.dot == dot and speck.spot.height < @ceiling }
+      any speck in @specks { speck.dot == dot and speck.spot.height < @dot_limit }
     }
   }
 
   reached = dots_of(@stage, @thaw.visible_wax(tick))
   shown =
-    @specks.filter(speck => reached.has(speck.dot) and @thaw.is_wet(speck.spot, tick, @ceiling))
+    @specks.filter(speck => reached.has(speck.dot) and @thaw.is_wet(speck.spot, tick, @dot_limit))
+  spec samples = @specks.map(speck => speck.sample())
+  prove samples.count(sample => sample.height < @dot_limit)
+    == @specks.count(speck => speck.spot.height < @dot_limit)
+  prove samples.count(sample => sample.height < @dot_limit and sample.is_giveaway)
+    == @specks.count(speck => speck.spot.height < @dot_limit and speck.is_giveaway)
+  prove samples.count(sample => sample.is_giveaway) == @specks.count(speck => speck.is_giveaway)
   prove @wax.keys().count(dot => @giveaways.has(dot)) == @specks.count(speck => speck.is_giveaway)
   prove shown.count(speck => @giveaways.has(speck.dot)) == shown.count(speck => speck.is_giveaway)
   prove if tick < @thaw.final_throw_tick {
     shown.count(speck => speck.is_giveaway)
-      <= @specks.count(speck => speck.spot.height < @ceiling and speck.is_giveaway)
+      <= @specks.count(speck => speck.spot.height < @dot_limit and speck.is_giveaway)
   }
 
   shown.map(speck => speck.dot)

@@ -5,6 +5,7 @@ import random { Rng }
 import ./game { Game }
 import ./geometry { Point, distance, rink_length, rink_width }
 import ./tape { Mark }
+import ./waterline { Level, Sample, highest_safe_level, is_safe_level, max_level }
 
 // The whole rink is under water this many ticks after the final throw.
 pub const flood_ticks = 420
@@ -14,10 +15,6 @@ const first_drip_tick = 400
 // In units per tick. It's slower than the stone, which is what makes the wake a V.
 pub const wake_speed = 0.22
 
-// How far the water has to rise to cover a place.
-pub const highest_level = 1000
-
-pub type Level = Int where 0 <= it <= highest_level
 type Delay = Int where 0 <= it <= flood_ticks
 
 // A place goes under when the water rises above it, or `wake_delay` ticks after the final throw.
@@ -31,22 +28,21 @@ type Terrain { phases: List<F64>, hills: List<Point>, track: List<Point> }
 const hill_height = 230.0
 const hill_radius = 16.0
 
+// One step that left wax, with the spot where it ended.
 data Trace { mark: Mark, spot: Spot }
+
+fn Trace.sample(self) -> Sample {
+  Sample { height: @spot.height, is_giveaway: @mark.ink is :giveaway }
+}
 
 pub type Thaw {
   terrain: Terrain,
   traces: List<Trace>,
-  // The level that the water has reached at the final throw.
-  high_water: Level,
+  // The highest level that keeps the secret in steps. The water reaches it at the final throw.
+  step_limit: Level,
   pub readonly final_throw_tick: Size,
 }
-  claim keeps_secret(@traces, @high_water)
-
-spec fn keeps_secret(traces: [Trace], level: Int) -> Bool {
-  3 * traces.count(trace => trace.spot.height < level) <= traces.size
-    and 20 * traces.count(trace => trace.spot.height < level and trace.mark.ink is :giveaway)
-      <= traces.count(trace => trace.mark.ink is :giveaway)
-}
+  claim is_safe_level(@traces.map(trace => trace.sample()), @step_limit)
 
 pub fn Thaw.new(game: Game, edit rng: Rng) -> Thaw {
   claim identical(result.traces.map(trace => trace.mark), game.tape.wax)
@@ -60,21 +56,8 @@ pub fn Thaw.new(game: Game, edit rng: Rng) -> Thaw {
   }
 
   traces = game.tape.wax.map(mark => Trace { mark, spot: terrain.spot(mark.to) })
-  high_water = highest_safe_level(traces)
-  Thaw { terrain, traces, high_water, final_throw_tick: game.final_throw_tick }
-}
-
-fn highest_safe_level(traces: [Trace]) -> Level {
-  claim keeps_secret(traces, result)
-
-  all_giveaways = traces.count(trace => trace.mark.ink is :giveaway)
-  for level in reverse 1..highest_level {
-    shown = traces.count(trace => trace.spot.height < level)
-    given_away = traces.count(trace => trace.spot.height < level and trace.mark.ink is :giveaway)
-    if shown <= traces.size / 3 and given_away <= all_giveaways / 20 { return level }
-  }
-
-  0
+  high_water = highest_safe_level(traces.map(trace => trace.sample()), :steps)
+  Thaw { terrain, traces, step_limit: high_water, final_throw_tick: game.final_throw_tick }
 }
 
 fn Terrain.spot(self, at: Point) -> Spot {
@@ -96,10 +79,7 @@ fn Terrain.spot(self, at: Point) -> Spot {
   }
 
   Spot {
-    height: (12.0 * inland * (0.5 * bays).exp() + hill_height * hill).to_int_clamped(
-      0,
-      highest_level,
-    ),
+    height: (12.0 * inland * (0.5 * bays).exp() + hill_height * hill).to_int_clamped(0, max_level),
     wake_delay: delay.to_int_clamped(0, flood_ticks),
   }
 }
@@ -107,16 +87,16 @@ fn Terrain.spot(self, at: Point) -> Spot {
 pub fn Thaw.spot(self, at: Point) -> Spot { @terrain.spot(at) }
 
 fn Thaw.level(self, tick: Size) -> Level {
-  claim result <= @high_water
+  claim result <= @step_limit
 
   if tick <= first_drip_tick { return 0 }
-  if tick >= @final_throw_tick { return @high_water }
-  @high_water * (tick - first_drip_tick) / (@final_throw_tick - first_drip_tick)
+  if tick >= @final_throw_tick { return @step_limit }
+  @step_limit * (tick - first_drip_tick) / (@final_throw_tick - first_drip_tick)
 }
 
-// Only the final stone's wake can reach what's above the ceiling.
-pub fn Thaw.is_wet(self, spot: Spot, tick: Size, ceiling: Level = highest_level) -> Bool {
-  spot.height < min(@level(tick), ceiling) or tick >= @final_throw_tick + spot.wake_delay
+// A stage may hold the water at a lower limit. Only the final stone's wake reaches what's above it.
+pub fn Thaw.is_wet(self, spot: Spot, tick: Size, dot_limit: Level = max_level) -> Bool {
+  spot.height < min(@level(tick), dot_limit) or tick >= @final_throw_tick + spot.wake_delay
 }
 
 // The wax that has been laid by this tick, and is under water.
@@ -138,9 +118,9 @@ pub fn Thaw.visible_wax(self, tick: Size) -> List<Mark> {
   var visible = List<Mark>()
   for done, trace in @traces {
     invariant if tick < @final_throw_tick {
-      visible.size <= @traces[..done].count(seen => seen.spot.height < @high_water)
+      visible.size <= @traces[..done].count(seen => seen.spot.height < @step_limit)
         and visible.count(mark => mark.ink is :giveaway) <= @traces[..done].count(
-          seen => seen.spot.height < @high_water and seen.mark.ink is :giveaway
+          seen => seen.spot.height < @step_limit and seen.mark.ink is :giveaway
         )
     }
 
