@@ -1,10 +1,10 @@
 import random
-import ./fixtures { note_show, portrait_game, small }
+import ./fixtures { note_show, portrait_game, small, text_of }
 
 fn drawn(draw: fn(edit Canvas)) -> Text {
   var canvas = Canvas(small.width, small.height(), :ice)
   draw(edit canvas)
-  canvas.lines(false).join("\n")
+  text_of(canvas)
 }
 
 test "stones are dazed by a knock, and then look at each other" {

@@ -85,7 +85,7 @@ pub fn Canvas.dot(edit self, x: Size, y: Size, ink: Color) {
   @put(column, row, more, ink)
 }
 
-pub fn is_dots(glyph: Char) -> Bool { no_dots <= Int(glyph) <= no_dots + 0xff }
+fn is_dots(glyph: Char) -> Bool { no_dots <= Int(glyph) <= no_dots + 0xff }
 
 pub fn Canvas.has_dots(self) -> Bool { @cells.any(cell => is_dots(cell.glyph)) }
 

@@ -1,6 +1,7 @@
 // Helpers for the tests of whole matches.
 import math { tau }
 import random
+import ./canvas { Canvas }
 import ./drawing { Drawing }
 import ./effort { full_effort }
 import ./game { Game }
@@ -59,11 +60,14 @@ pub fn expect_faithful(picture: Picture, played: Game, has_clues: Bool = true) {
   }
 }
 
+// A frame as it's printed without color.
+pub fn text_of(canvas: Canvas) -> Text { canvas.lines(false).join("\n") }
+
 // Reads the Braille in a frame, as a spectator does.
-pub fn dots_in(lines: [Text]) -> Set<Dot> {
+pub fn dots_in(frame: Str) -> Set<Dot> {
   places = [(0, 0), (0, 1), (0, 2), (1, 0), (1, 1), (1, 2), (0, 3), (1, 3)]
   var dots = Set<Dot>()
-  for row, line in lines {
+  for row, line in frame.lines() {
     for column, glyph in line.char_list() {
       if glyph is not '\u{2800}'..='⣿' { continue }
       for bit, (x, y) in places {

@@ -103,14 +103,12 @@ test "the menu replays, moves on, takes a message and survives nonsense" with sc
   })
 }
 
-fn count_dots(frame: Str) -> Size { dots_in([frame]).size }
-
 // `frames` are all that the program printed for a match that draws ZEBRA.
 fn expect_a_surprise(frames: [Str]) {
   guess = frames.find_where(frame => frame.contains("What are they drawing?")) else panic("it asks")
   flood = frames.find_where(frame => frame.contains("ZEBRA")) else panic("it tells")
-  expect guess < flood and count_dots(frames[guess]) > 0
-  expect frames[..=guess].all(frame => 3 * count_dots(frame) <= count_dots(frames[flood]))
+  expect guess < flood and dots_in(frames[guess]).size > 0
+  expect frames[..=guess].all(frame => 3 * dots_in(frame).size <= dots_in(frames[flood]).size)
 }
 
 test "a friend with a ticket sees a third at most before the guess, in a pipe" with scenarios {
@@ -637,7 +635,7 @@ test "a hill's old ticket plays a hill with no knob on it" with scenarios {
     code = "qee3wmddqn34yb76ajcahvmgt4zhuacz3aq3svegq7nu4rnvpjtzfjst3widq6ywcwsocrohdpbxhxy"
     stills = printed("--ticket {code}", "").split_text("\n\n").list()
     flood = stills.first_where(still => still.contains("for you: HILL")) else panic("it tells")
-    dots = dots_in(flood.lines().map(line => Text(line)))
+    dots = dots_in(flood)
 
     // The line is only met once on the way down any column.
     expect dots.size > 100
@@ -700,7 +698,7 @@ test "no still points out a line that it doesn't show, though a clue is repeated
     expect run.exit_code == 0
     for still in run.stdout.split_text("\n\n") {
       if still.contains("a white line") or still.contains("a curve there") {
-        expect count_dots(still) > 0
+        expect dots_in(still).size > 0
       }
     }
   })

@@ -1,6 +1,7 @@
 import ./drawing { Drawing }
 import ./fixtures {
   Kind, boat, dots_in, drawing_show, has_duck, note_show, piped, portrait_show, show_of, small,
+  text_of,
 }
 import ./message { Message }
 import ./stage { Stage, least_width }
@@ -66,9 +67,9 @@ test "until the flood, no caption or frame depends on the subject, except throug
 }
 
 // The frame in which the commentator first says these words, if he ever does.
-fn frame_captioned(afternoon: Show, words: Str) -> List<Text>? {
+fn frame_captioned(afternoon: Show, words: Str) -> Text? {
   line = try Script(afternoon).narration.first_where(line => line.words.contains(words))
-  afternoon.frame(line.tick).lines(false)
+  text_of(afternoon.frame(line.tick))
 }
 
 test "wax that's only just under the shore isn't announced as a line" {
@@ -96,7 +97,7 @@ fn expect_ducks_if_announced(afternoon: Show) {
   script = Script(afternoon)
   index = script.narration.find_where(line => line.words.contains("Ducks are moving")) else return
   for tick in script.narration[index].tick..script.narration[index + 1].tick by 25 {
-    expect has_duck(afternoon.frame(tick).lines(false).join("\n"))
+    expect has_duck(text_of(afternoon.frame(tick)))
   }
 }
 
@@ -141,7 +142,7 @@ test "any frame in which the commentator points out a line or a curve shows some
   for tick in 0..afternoon.game.final_throw_tick by 4 {
     words = script.captions(tick).narration
     if words.contains("line") or words.contains("curve") {
-      expect not dots_in(afternoon.frame(tick).lines(false)).is_empty()
+      expect not dots_in(text_of(afternoon.frame(tick))).is_empty()
     }
   }
 }

@@ -3,7 +3,7 @@ import ./drawing { Drawing }
 import ./effort { hardest_throws }
 import ./fixtures {
   Digit, Kind, boat, dots_in, drawing_show, expect_faithful, intended_picture, many_sided_ring,
-  note_show, piped, portrait_show, rounded_box, show_of, small, zigzag_curve,
+  note_show, piped, portrait_show, rounded_box, show_of, small, text_of, zigzag_curve,
 }
 import ./geometry { Point, distance, distance_to_boards, point }
 import ./portrait { Animal }
@@ -11,7 +11,7 @@ import ./sheet { hack }
 import ./stage { Dot }
 import ./tape { Mark }
 
-fn text_at(afternoon: Show, tick: Size) -> Text { afternoon.frame(tick).lines(false).join("\n") }
+fn text_at(afternoon: Show, tick: Size) -> Text { text_of(afternoon.frame(tick)) }
 
 test "the sideline changes with the afternoon" {
   afternoon = portrait_show(1)
@@ -62,7 +62,7 @@ test "a fast stone doesn't start its line early" {
   expect_faithful(intended_picture(afternoon), afternoon.game)
 }
 
-fn dots_at(afternoon: Show, tick: Size) -> Set<Dot> { dots_in(afternoon.frame(tick).lines(false)) }
+fn dots_at(afternoon: Show, tick: Size) -> Set<Dot> { dots_in(text_at(afternoon, tick)) }
 
 fn dots_laid(afternoon: Show, is_wanted: fn(Mark) -> Bool) -> Set<Dot> {
   marks = afternoon.game.tape.wax.filter(is_wanted)
@@ -121,7 +121,7 @@ test "a frame's wax has been laid already, and has blue behind it" {
   for tick in 0..afternoon.reveal_tick() by 53 {
     expect dots_laid(afternoon, mark => mark.tick <= tick).has_all(dots_at(afternoon, tick))
     for run in afternoon.frame(tick).lines(true).join("").split_text("\u{1b}[48;5;") {
-      expect dots_in([run]).is_empty() or blues.any(blue => run.starts_with(blue))
+      expect dots_in(run).is_empty() or blues.any(blue => run.starts_with(blue))
     }
   }
 }

@@ -1,7 +1,7 @@
 import random
-import ./canvas { is_dots }
-import ./fixtures { portrait_game, small }
+import ./fixtures { dots_in, portrait_game, small, text_of }
 import ./game { Game }
+import ./stage { cell_of_dot }
 import ./thaw { Thaw, flood_ticks }
 
 fn puddles_of(game: Game) -> Puddles {
@@ -9,29 +9,19 @@ fn puddles_of(game: Game) -> Puddles {
   Puddles(Thaw(game, edit rng), game.tape.wax, small)
 }
 
-fn rink_at(puddles: Puddles, tick: Size) -> Canvas {
+// The cells of the bare rink that show wax at this tick.
+fn waxed_cells(puddles: Puddles, tick: Size) -> Set<(Size, Size)> {
   var canvas = Canvas(small.width, small.height(), :black)
   draw_ice(edit canvas, small)
   draw_water(edit canvas, puddles, tick)
-  canvas
-}
-
-fn dotted_cells(canvas: Canvas) -> Set<(Int, Int)> {
-  var cells = Set<(Int, Int)>()
-  for row, line in canvas.lines(false) {
-    for column, glyph in line.char_list() {
-      if is_dots(glyph) { cells.add((column, row)) }
-    }
-  }
-
-  cells
+  Set.of(dots_in(text_of(canvas)).map(cell_of_dot))
 }
 
 test "wax never shows on dry ice" {
   (_, game) = portrait_game(:walrus, each(0..2))
   puddles = puddles_of(game)
   for tick in 0..game.final_throw_tick + flood_ticks by 97 {
-    for (column, row) in dotted_cells(rink_at(puddles, tick)) {
+    for (column, row) in waxed_cells(puddles, tick) {
       expect puddles.is_wet(column, row, tick) == true
     }
   }
@@ -39,8 +29,8 @@ test "wax never shows on dry ice" {
 
 test "the flooded rink has a line wherever a crayon went, and only where a stone did" {
   (_, game) = portrait_game(:walrus, each(0..2))
-  lines = dotted_cells(rink_at(puddles_of(game), game.final_throw_tick + flood_ticks))
-  var traveled = Set<(Int, Int)>()
+  lines = waxed_cells(puddles_of(game), game.final_throw_tick + flood_ticks)
+  var traveled = Set<(Size, Size)>()
   for tick in 1..game.tape.snapshots.size {
     for id, stone in game.sheet_at(tick).stones {
       now = stone else continue
