@@ -12,12 +12,16 @@ import ./portrait { Animal }
 import ./revenge { Revenge }
 import ./sheet { Ink }
 import ./show { Booking, Show }
-import ./stage { Dot, Stage }
+import ./stage { Dot, Stage, least_height, least_width }
 import ./subject { Subject }
 
 // The stages of a terminal of 80 by 24, and of a pipe.
-pub const small = Stage.within(79, 23)
+pub const small = Stage.within(least_width, least_height)
 pub const piped = Stage.within(102, 33)
+
+// The room for any stage. A stage stops growing at 302 by 69, so these only go a little past that.
+pub type Width = Int where least_width <= it <= 334
+pub type Height = Int where least_height <= it <= 86
 
 pub fn portrait_game(animal: Animal, seed: Int) -> (Picture, Game) {
   var rng = random.new(seed)

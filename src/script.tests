@@ -1,10 +1,10 @@
 import ./drawing { Drawing }
 import ./fixtures {
-  Kind, boat, dots_in, drawing_show, has_duck, note_show, piped, portrait_show, show_of, small,
-  text_of,
+  Height, Kind, Width, boat, dots_in, drawing_show, has_duck, note_show, piped, portrait_show,
+  show_of, small, text_of,
 }
 import ./message { Message }
-import ./stage { Stage, least_width }
+import ./stage { Stage, least_height, least_width }
 import ./subject { Subject }
 
 test "captions fit, stay up long enough to read, and are all in the highlights" (
@@ -80,10 +80,10 @@ test "wax that's only just under the shore isn't announced as a line" {
 test "the lines that the commentator points out can be seen, on any stage" (
   seed: u32,
   kind: Kind,
-  spare_columns: u8,
-  spare_rows: u8,
+  width: Width,
+  height: Height,
 ) {
-  for sized in [small, Stage.within(79 + Int(spare_columns), 23 + Int(spare_rows) / 4)] {
+  for sized in [small, Stage.within(width, height)] {
     afternoon = show_of(kind, "Pub at 8?", seed, sized)
     for (words, least_dots) in [("a white line", 10), ("a curve there", 40)] {
       frame = frame_captioned(afternoon, words) else continue
@@ -104,10 +104,10 @@ fn expect_ducks_if_announced(afternoon: Show) {
 test "there's a duck in the frame whenever ducks are announced, on any stage" (
   seed: u32,
   kind: Kind,
-  spare_columns: u8,
-  spare_rows: u8,
+  width: Width,
+  height: Height,
 ) {
-  for sized in [small, Stage.within(79 + Int(spare_columns), 23 + Int(spare_rows) / 4)] {
+  for sized in [small, Stage.within(width, height)] {
     expect_ducks_if_announced(show_of(kind, "Pub at 8?", seed, sized))
   }
 }
@@ -126,17 +126,21 @@ test "the walrus's commentator points out a line and a curve when he always has"
 type Repeats = Int where 10 <= it <= 40
 type Offset = Int where 0 <= it <= 12
 
+// Figures hide the most ice on a small stage, and its hundreds of frames are quick to draw.
+type CrampedWidth = Int where least_width <= it <= 142
+type CrampedHeight = Int where least_height <= it <= 38
+
 // A clue that's drawn again and again lays plenty of wax, which one stone or sweeper can hide.
 test "any frame in which the commentator points out a line or a curve shows some wax" (
   repeats: Repeats,
   from: (Offset, Offset),
   length: Offset,
   seed: u32,
-  spare_columns: u8,
-  spare_rows: u8,
+  width: CrampedWidth,
+  height: CrampedHeight,
 ) {
   clue = "clue line {from.0},{8 * from.1} {from.0 + 1 + length},{8 * from.1}\n"
-  sized = Stage.within(79 + Int(spare_columns) / 4, 23 + Int(spare_rows) / 16)
+  sized = Stage.within(width, height)
   afternoon = drawing_show("name t\ncircle 100,50 50\n{clue.repeat(repeats)}", seed, sized)
   script = Script(afternoon)
   for tick in 0..afternoon.game.final_throw_tick by 4 {

@@ -2,8 +2,9 @@ import math { tau }
 import ./drawing { Drawing }
 import ./effort { hardest_throws }
 import ./fixtures {
-  Digit, Kind, boat, dots_in, drawing_show, expect_faithful, intended_picture, many_sided_ring,
-  note_show, piped, portrait_show, rounded_box, show_of, small, text_of, zigzag_curve,
+  Digit, Height, Kind, Width, boat, dots_in, drawing_show, expect_faithful, intended_picture,
+  many_sided_ring, note_show, piped, portrait_show, rounded_box, show_of, small, text_of,
+  zigzag_curve,
 }
 import ./geometry { Point, distance, distance_to_boards, point }
 import ./portrait { Animal }
@@ -23,8 +24,8 @@ test "the sideline changes with the afternoon" {
   expect end.contains("CANOES") and end.contains("#--#") and end.contains("~_H_>")
 }
 
-test "every frame fits its stage" (seed: u16, spare_columns: u8, spare_rows: u8, moment: u16) {
-  sized = Stage.within(79 + Int(spare_columns), 23 + Int(spare_rows))
+test "every frame fits its stage" (seed: u16, width: Width, height: Height, moment: u16) {
+  sized = Stage.within(width, height)
   afternoon = portrait_show(seed, sized)
   lines = afternoon.frame(Int(moment) % (afternoon.last_tick() + 1)).lines(false)
   expect lines.size == sized.height()
@@ -84,10 +85,10 @@ fn expect_secret_kept(afternoon: Show) {
 test "no frame before the final stone shows much of the picture, on any stage" (
   seed: u32,
   kind: Kind,
-  spare_columns: u8,
-  spare_rows: u8,
+  width: Width,
+  height: Height,
 ) {
-  sized = Stage.within(79 + Int(spare_columns), 23 + Int(spare_rows) / 4)
+  sized = Stage.within(width, height)
   expect_secret_kept(show_of(kind, "Pub at 8?", seed, sized))
 }
 
