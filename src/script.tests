@@ -47,7 +47,23 @@ test "the stones never repeat themselves, and most of them get a word in" {
   expect Set.of(said.map(remark => remark.speaker)).size >= 6
 }
 
-test "the size of the terminal changes neither the match nor its captions" {
+fn without_wax_lines(script: Script) -> Script {
+  Script { ..script, narration: script.narration.filter(line => not line.points_at_wax) }
+}
+
+test "the terminal's size changes no stone, and only the captions that point out wax" (
+  seed: u32,
+  kind: Kind,
+  width: Width,
+  height: Height,
+) {
+  narrow = show_of(kind, "Pub at 8?", seed, small)
+  wide = show_of(kind, "Pub at 8?", seed, Stage.within(width, height))
+  expect narrow.game.tape.wax == wide.game.tape.wax
+  expect without_wax_lines(Script(narrow)) == without_wax_lines(Script(wide))
+}
+
+test "a birthday message, whose wax shows on both stages, has all the same captions on them" {
   (seed, note) = (u32(each(1, 21)), "Happy birthday Gran <3")
   (narrow, wide) = (note_show(note, seed), note_show(note, seed, Stage.within(200, 60)))
   expect narrow.game.tape.wax == wide.game.tape.wax
