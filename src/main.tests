@@ -1,8 +1,37 @@
 import extra/tui
 import server/scenarios { CommandResult, HostProcess, run_command, start_command, write_file }
-import ./fixtures { boat, dots_in, has_duck, note_show, piped, portrait_show, small, zigzag_curve }
+import ./stage { Stage }
+import ./fixtures { boat, dots_in, has_duck, piped, show_of, small, zigzag_curve }
+
+// This one has already been sent. It says PUB AT 8?
+const sent_ticket = "4njm4jbl2janj7lqmcuou6uyrq3a"
+
+// This is far too much to draw.
+const scribble = "name scribble\nline" + " 0,0 999,500".repeat(200)
 
 fn with_program(scene: fn()) { scenarios.run(main, autostart: false, scene) }
+
+// What a run that ends well prints to a pipe.
+fn printed(options: Str, input: Str = "") -> Text {
+  run = run_command(options, input: input)
+  expect run.exit_code == 0 and run.stderr == ""
+  run.stdout
+}
+
+fn run_drawing(text: Str, options: Str = "", input: Str = "") -> CommandResult {
+  write_file("sketch.txt", text)
+  run_command("--drawing sketch.txt {options}", input: input)
+}
+
+// The whole result of a run that's refused in just these words.
+fn refusal(reason: Str) -> CommandResult {
+  CommandResult { exit_code: 2, stderr: "stones: {reason}\n" }
+}
+
+// Expects a refusal that has these words somewhere in it.
+fn expect_refused(run: CommandResult, words: Str) {
+  expect run.exit_code == 2 and run.stdout == "" and run.stderr.contains(words)
+}
 
 fn expect_in_order(output: Str, phrases: [Str]) {
   var rest = output
@@ -11,16 +40,59 @@ fn expect_in_order(output: Str, phrases: [Str]) {
   }
 }
 
+const to_top_left = "\u{1b}[H"
+
+// A pipe gets stills with a blank line after each, and a terminal gets each frame over the last.
+table Output | is_terminal: Bool | between_frames: Str | stage: Stage {
+  pipe       | false             | "\n\n"              | piped
+  terminal   | true              | to_top_left         | small
+}
+
+fn frames_in(text: Str, output: Output) -> List<Text> {
+  text.split_text(output.between_frames).map(frame => Text(frame))
+}
+
+// The rows of a terminal of 80 by 24, once the program is waiting for a line.
+fn screen(process: HostProcess) -> List<Text> {
+  expect process.wait_for_exit(1m) is none
+  var pane = tui.Pane.new(80, 24, 0)
+  _ = pane.push(process.terminal_output().bytes)
+  pane.frame(0).text().lines().map(row => Text(row.trim_end()))
+}
+
+// On that screen, the two captions come below 3 rows of sky, 16 of ice and 2 of boards.
+const caption_row = 3 + 16 + 2
+
+// The first caption, once the program is waiting for a line.
+fn caption(process: HostProcess) -> Text { screen(process)[caption_row].trim() }
+
+// Types a line once the program is waiting for one.
+fn type_line(process: HostProcess, line: Str) {
+  expect process.wait_for_exit(1m) is none
+  process.type_text("{line}\n")
+}
+
+// Types a line, and returns the first caption when the program waits again.
+fn answer(process: HostProcess, line: Str) -> Text {
+  type_line(process, line)
+  caption(process)
+}
+
+// Leaves by the menu.
+fn quit(process: HostProcess) {
+  type_line(process, "q")
+  expect process.wait_for_exit(1s) == 0
+}
+
 test "a pipe gets the story as plain stills, and the same ones each time" with scenarios {
   with_program(() => {
-    run = run_command("")
-    expect run.exit_code == 0 and run.stderr == ""
-    expect run.stdout.contains("The sweepers change into boots.")
-    expect run.stdout.contains("an enormous portrait of the umpire as a walrus")
-    expect not run.stdout.contains("\u{1b}")
-    expect run_command("--seed 1") == run
-    expect run_command("--seed 2").stdout != run.stdout
-    expect run_command("--color always").stdout.contains("\u{1b}[48;5;25m")
+    stills = printed("")
+    expect stills.contains("The sweepers change into boots.")
+    expect stills.contains("an enormous portrait of the umpire as a walrus")
+    expect not stills.contains("\u{1b}")
+    expect printed("--seed 1") == stills
+    expect printed("--seed 2") != stills
+    expect printed("--color always").contains("\u{1b}[48;5;25m")
   })
 }
 
@@ -28,7 +100,7 @@ test "a terminal gets an animation that fits it" with scenarios {
   with_program(() => {
     process = start_command("--speed 20 --no-questions", has_terminal: true)
     expect process.wait_for_exit(1m) == 0
-    frames = process.terminal_output().split_text("\u{1b}[H").list()
+    frames = frames_in(process.terminal_output(), :terminal)
     expect frames.size > 50
     expect frames[1..].all(frame => frame.count("\n") == 23)
   })
@@ -36,38 +108,33 @@ test "a terminal gets an animation that fits it" with scenarios {
 
 test "a bad option is refused" with scenarios {
   with_program(() => {
-    run = run_command(each("--seed -1", "--seed x", "--speed 0", "--speed 21", "--color mauve"))
-    expect run.exit_code == 2 and run.stdout == ""
+    (option, value) =
+      each(("--seed", each("-1", "x")), ("--speed", each("0", "21")), ("--color", "mauve"))
+    expect_refused(run_command("{option} {value}"), option)
   })
 }
 
 test "a message is drawn, or refused with the reason" with scenarios {
   with_program(() => {
-    expect run_command("-m hello").stdout.contains("It is a message for you: HELLO")
-    expect run_command("-m 50%") == CommandResult {
-      exit_code: 2,
-      stderr: "stones: the stones can't draw \"%\". Try A-Z, 0-9 and . , ! ? ' - : &\n",
-    }
+    expect printed("-m hello").contains("It is a message for you: HELLO")
+    expect run_command("-m 50%")
+      == refusal("the stones can't draw \"%\". Try A-Z, 0-9 and . , ! ? ' - : &")
 
-    expect run_command("-m {"x".repeat(37)}") == CommandResult {
-      exit_code: 2,
-      stderr: "stones: the stones can carry 36 characters, and that's 37\n",
-    }
+    expect run_command("-m {"x".repeat(37)}")
+      == refusal("the stones can carry 36 characters, and that's 37")
   })
 }
 
 test "a ticket plays the match that its writer saw" with scenarios {
   with_program(() => {
-    code = run_command("-s 9 -m hello --make-ticket").stdout.trim()
+    code = printed("-s 9 -m hello --make-ticket").trim()
     expect not code.contains("hello")
     expect run_command("--ticket {code}") == run_command("-s 9 -m hello")
-    expect run_command("--ticket {code[1..]}") == CommandResult {
-      exit_code: 2,
-      stderr: "stones: that ticket is torn. Was all of it copied?\n",
-    }
+    expect run_command("--ticket {code[1..]}")
+      == refusal("that ticket is torn. Was all of it copied?")
 
-    expect run_command("--ticket {code} -s 2").stderr.contains("a ticket has its own seed")
-    expect run_command("--make-ticket").stderr.contains("--make-ticket needs a --message")
+    expect_refused(run_command("--ticket {code} -s 2"), "a ticket has its own seed")
+    expect_refused(run_command("--make-ticket"), "--make-ticket needs a --message")
   })
 }
 
@@ -81,16 +148,13 @@ test "the match waits for a guess before the final stone, and judges it afterwar
     process.type_text("a walrus\n")
     expect process.wait_for_exit(1m) is none
     expect process.terminal_output().contains("That was match 1. You guessed it!")
-    process.type_text("q\n")
-    expect process.wait_for_exit(1s) == 0
+    quit(process)
   })
 }
 
 test "the menu replays, moves on, takes a message and survives nonsense" with scenarios {
   with_program(() => {
-    run = run_command("", input: "a hat\nr\nwhat\nm ~\nm\nn\n\nm hi mum\n")
-    expect run.exit_code == 0
-    expect_in_order(run.stdout, [
+    expect_in_order(printed("", "a hat\nr\nwhat\nm ~\nm\nn\n\nm hi mum\n"), [
       "You guessed wrong",
       "The replay, with the wax showing.",
       "can't find that in the rule book",
@@ -103,39 +167,29 @@ test "the menu replays, moves on, takes a message and survives nonsense" with sc
   })
 }
 
-// `frames` are all that the program printed for a match that draws ZEBRA.
-fn expect_a_surprise(frames: [Str]) {
-  guess = frames.find_where(frame => frame.contains("What are they drawing?")) else panic("it asks")
-  flood = frames.find_where(frame => frame.contains("ZEBRA")) else panic("it tells")
-  expect guess < flood and dots_in(frames[guess]).size > 0
-  expect frames[..=guess].all(frame => 3 * dots_in(frame).size <= dots_in(frames[flood]).size)
-}
-
-test "a friend with a ticket sees a third at most before the guess, in a pipe" with scenarios {
+test "a friend with a ticket sees a third at most before the guess" with scenarios {
   with_program(() => {
-    code = run_command("-m zebra --make-ticket").stdout.trim()
-    run = run_command("-t {code} --color always", input: "a horse\n")
-    expect_a_surprise(run.stdout.split_text("\n\n").list())
-  })
-}
+    (code, output) = (printed("-m zebra --make-ticket").trim(), each(Output.all))
+    process = start_command("-t {code} --speed 20 --color always", has_terminal: output.is_terminal)
+    type_line(process, "a horse")
+    quit(process)
 
-test "a friend with a ticket sees a third at most before the guess, on a terminal" with scenarios {
-  with_program(() => {
-    code = run_command("-m zebra --make-ticket").stdout.trim()
-    process = start_command("-t {code} --speed 20", has_terminal: true)
-    expect answer(process, "a horse").contains("You guessed wrong")
-    process.type_text("q\n")
-    expect process.wait_for_exit(1m) == 0
-    expect_a_surprise(process.terminal_output().split_text("\u{1b}[H").list())
+    frames = frames_in(process.stdout(), output)
+    expect frames[frames.size - 1].contains("You guessed wrong")
+    guess =
+      frames.find_where(frame => frame.contains("What are they drawing?")) else panic("it asks")
+    flood = frames.find_where(frame => frame.contains("ZEBRA")) else panic("it tells")
+    expect guess < flood and not dots_in(frames[guess]).is_empty()
+    expect frames[..=guess].all(frame => 3 * dots_in(frame).size <= dots_in(frames[flood]).size)
   })
 }
 
 test "the menu's message and its replay are the same ones that the options give" with scenarios {
   with_program(() => {
-    from_menu = run_command("-s 4", input: "\nm hello\n\nr\n").stdout
-    expect from_menu.contains(run_command("-s 4 -m hello --wax --no-questions").stdout)
+    from_menu = printed("-s 4", "\nm hello\n\nr\n")
+    expect from_menu.contains(printed("-s 4 -m hello --wax --no-questions"))
 
-    (build_up, _) = run_command("-s 4 -m hello").stdout.cut_text("That was match")
+    (build_up, _) = printed("-s 4 -m hello").cut_text("That was match")
     expect from_menu.contains(build_up)
   })
 }
@@ -144,7 +198,7 @@ test "a match that's sent to a file doesn't wait at the keyboard" with scenarios
   with_program(() => {
     process = start_command("", has_piped_output: true, has_terminal: true)
     expect process.wait_for_exit(1m) == 0
-    expect process.stdout() == run_command("--no-questions").stdout
+    expect process.stdout() == printed("--no-questions")
   })
 }
 
@@ -166,9 +220,6 @@ test "it only waits at the keyboard with a question on the screen" with scenario
   })
 }
 
-// This one has already been sent. It says PUB AT 8?
-const sent_ticket = "4njm4jbl2janj7lqmcuou6uyrq3a"
-
 test "a ticket with --wax is refused" with scenarios {
   with_program(() => {
     run = run_command(
@@ -179,21 +230,18 @@ test "a ticket with --wax is refused" with scenarios {
         "-w -t {sent_ticket} --no-questions",
       )
     )
-    expect run.exit_code == 2 and run.stdout == ""
-    expect run.stderr.contains("replay is offered after the match")
+    expect_refused(run, "replay is offered after the match")
     expect not run.stderr.upper_ascii().contains("PUB AT")
   })
 }
 
 test "a ticket's replay follows its match, and my own message's needn't" with scenarios {
   with_program(() => {
-    run = run_command("--ticket {sent_ticket}", input: "\nr\nq\n")
-    expect run.exit_code == 0
-    expect_in_order(run.stdout, ["It is a message for you: PUB AT 8?", "The replay, with the wax"])
+    sent = printed("--ticket {sent_ticket}", "\nr\nq\n")
+    expect_in_order(sent, ["It is a message for you: PUB AT 8?", "The replay, with the wax"])
 
-    own = run_command("--message 'Pub at 8?' --wax")
-    expect own.exit_code == 0 and own.stdout.contains("The replay, with the wax")
-    expect not own.stdout.contains("Good afternoon")
+    own = printed("--message 'Pub at 8?' --wax")
+    expect own.contains("The replay, with the wax") and not own.contains("Good afternoon")
   })
 }
 
@@ -213,43 +261,39 @@ test "no mix of options gives a ticket away before the flood" with scenarios {
 
 test "ducks that are announced can be seen, in a pipe and on a terminal" with scenarios {
   with_program(() => {
-    (has_terminal, between_frames) = each((false, "\n\n"), (true, "\u{1b}[H"))
+    (output, seed) = (each(Output.all), each(65, 24, 209))
     process =
-      start_command("-s {each(65, 24, 209)} --no-questions --color off", has_terminal: has_terminal)
+      start_command("-s {seed} --no-questions --color off", has_terminal: output.is_terminal)
     expect process.wait_for_exit(10m) == 0
-    frames = process.stdout()
-      .split_text(between_frames)
-      .filter(frame => frame.contains("Ducks are moving in"))
+    frames =
+      frames_in(process.stdout(), output).filter(frame => frame.contains("Ducks are moving in"))
     expect not frames.is_empty() and frames.all(frame => has_duck(frame))
   })
 }
 
 test "match 1 asks for the guess between its last end and the final stone" with scenarios {
   with_program(() => {
-    run = run_command("--seed 1", input: "\nq\n")
-    expect_in_order(run.stdout, ["End 1:", "End 2:", "One stone to go", "The final stone."])
-    finale = run.stdout.cut_text("One stone to go").1 else panic("it asks")
-    expect finale.split_text("\n\n").list()[1].contains("The final stone.")
+    stills = printed("--seed 1", "\nq\n")
+    expect_in_order(stills, ["End 1:", "End 2:", "One stone to go", "The final stone."])
+    finale = stills.cut_text("One stone to go").1 else panic("it asks")
+    expect frames_in(finale, :pipe)[1].contains("The final stone.")
   })
 }
 
 test "any match asks once, when only the final stone is left" (seed: u32, has_note: Bool)
     with scenarios {
   with_program(() => {
-    for (has_terminal, sized, between_frames) in [
-      (false, piped, "\n\n"),
-      (true, small, "\u{1b}[H"),
-    ] {
-      afternoon = if has_note { note_show("hi", seed, sized) } else { portrait_show(seed, sized) }
+    for output in Output.all {
+      afternoon = show_of(if has_note { :note } else { :portrait }, "hi", seed, output.stage)
       process = start_command(
         "-s {seed} --speed 20 --color off" + if has_note { " -m hi" } else { "" },
         piped_input: "\nq\n".bytes,
-        has_terminal: has_terminal,
+        has_terminal: output.is_terminal,
       )
       expect process.wait_for_exit(1m) == 0
       expect process.stdout().count("One stone to go") == 1
 
-      frames = process.stdout().split_text(between_frames).list()
+      frames = frames_in(process.stdout(), output)
       asked = frames.find_where(frame => frame.contains("One stone to go")) else panic("it asks")
       expect frames[asked - 1].contains("End {afternoon.game.ends.size}:")
       expect frames[asked + 1].contains("The final stone.")
@@ -263,30 +307,21 @@ test "any match asks once, when only the final stone is left" (seed: u32, has_no
   })
 }
 
-fn run_drawing(text: Str, options: Str = "", input: Str = "") -> CommandResult {
-  write_file("sketch.txt", text)
-  run_command("--drawing sketch.txt {options}", input: input)
-}
-
-fn expect_refused(run: CommandResult, reason: Str) {
-  expect run.exit_code == 2 and run.stdout == "" and run.stderr.contains(reason)
-}
-
 test "a drawing is kept secret, announced, judged, replayed and then left behind" with scenarios {
   with_program(() => {
-    run = run_drawing(boat, input: "Yacht?\nr\nn\n\nm hi\n\nq\n")
-    expect run.exit_code == 0 and run.stderr == ""
-    expect_in_order(run.stdout, [
+    write_file("boat.txt", boat)
+    stills = printed("--drawing boat.txt", "Yacht?\nr\nn\n\nm hi\n\nq\n")
+    expect_in_order(stills, [
       "What are they drawing?",
       "It is a drawing for you: SAILING BOAT",
       "The umpire disallows the point, for graffiti.",
       "That was match 1. You guessed it",
-      run_drawing(boat, "--wax --no-questions").stdout,
+      printed("--drawing boat.txt --wax --no-questions"),
       "octopus",
       "It is a message for you: HI",
     ])
 
-    build_up = run.stdout.cut_text("It is a drawing for you").0.lower_ascii()
+    build_up = stills.cut_text("It is a drawing for you").0.lower_ascii()
     expect not build_up.contains("sailing") and not build_up.contains("yacht")
   })
 }
@@ -316,10 +351,8 @@ test "a drawing with a faulty line is refused with its number" with scenarios {
       expect_refused(run_drawing("{boat}\n{line}\n"), "line 10")
     }
 
-    expect run_drawing(boat.replace("sailing boat", "?!")) == CommandResult {
-      exit_code: 2,
-      stderr: "stones: line 2: a name needs a letter or a digit\n",
-    }
+    expect run_drawing(boat.replace("sailing boat", "?!"))
+      == refusal("line 2: a name needs a letter or a digit")
   })
 }
 
@@ -340,8 +373,6 @@ test "a drawing that can't be read exits with 1" with scenarios {
     expect run.exit_code == 1 and run.stdout == "" and run.stderr != ""
   })
 }
-
-const scribble = "name scribble\nline" + " 0,0 999,500".repeat(200)
 
 test "a drawing that would take more than ten ends gets no frame and no ticket" with scenarios {
   with_program(() => {
@@ -373,13 +404,6 @@ test "a drawing's ticket needs no file, and has a ticket's rules" with scenarios
     expect_refused(run_command("--ticket {typo}"), "torn")
     expect_refused(run_command("--ticket {code[..code.size - 10]}"), "torn")
   })
-}
-
-// What a run that ends well prints to a pipe.
-fn printed(options: Str, input: Str) -> Text {
-  run = run_command(options, input: input)
-  expect run.exit_code == 0 and run.stderr == ""
-  run.stdout
 }
 
 test "Dougal cracks if he's asked, and Agnes knows it" with scenarios {
@@ -470,7 +494,7 @@ test "a friend can't get a whole message or a name out of Dougal" with scenarios
   with_program(() => {
     write_file("sketch.txt", boat.replace("sailing boat", "x"))
     (secret, guess) = each(("-m 'I <3'", "i"), ("-m ':)'", ":)"), ("-d sketch.txt", "x"))
-    code = printed("{secret} --make-ticket", "").trim()
+    code = printed("{secret} --make-ticket").trim()
     asked = printed("-t {code}", "hint\nhint\n{guess}\nq\n")
     expect asked.contains("You guessed it! Agnes wants to know who talked.")
     expect asked.count("Dougal's lips are sealed.\n") == 2
@@ -478,32 +502,24 @@ test "a friend can't get a whole message or a name out of Dougal" with scenarios
   })
 }
 
-// The rows of a terminal of 80 by 24, once the program is waiting for a line.
-fn screen(process: HostProcess) -> List<Text> {
-  expect process.wait_for_exit(1m) is none
-  var pane = tui.Pane.new(80, 24, 0)
-  _ = pane.push(process.terminal_output().bytes)
-  pane.frame(0).text().lines().map(row => Text(row.trim_end()))
-}
-
 test "on a terminal, the longest hint stays under the same picture until I answer" with scenarios {
   with_program(() => {
     process = start_command("-m {"W".repeat(36)} --speed 20", has_terminal: true)
-    picture = screen(process)[..21]
+    picture = screen(process)[..caption_row]
     hint = " Dougal cracks. It's a message: W{"*".repeat(35)}"
     how = "Type a guess, or hint, or just press Enter."
 
     process.type_text("hint\n")
-    expect screen(process)[..23] == picture + [hint, " {how}"]
+    expect screen(process)[..caption_row + 2] == picture + [hint, " {how}"]
     process.type_text("hint\n")
-    expect screen(process)[..23] == picture + [hint, " Dougal's lips are sealed. {how}"]
+    expect screen(process)[..caption_row + 2]
+      == picture + [hint, " Dougal's lips are sealed. {how}"]
     expect not process.terminal_output().contains("The final stone")
 
     process.type_text("W".repeat(36) + "\n")
-    expect screen(process)[21]
+    expect screen(process)[caption_row]
       == " That was match 1. You guessed it! Agnes knows exactly who talked."
-    process.type_text("q\n")
-    expect process.wait_for_exit(1s) == 0
+    quit(process)
   })
 }
 
@@ -515,13 +531,6 @@ fn fidget(keys: Str) -> HostProcess {
   expect not process.terminal_output().contains("End 1:")
   process.type_text(keys)
   process
-}
-
-// Types a line once the program is waiting, and returns the first caption when it waits again.
-fn answer(process: HostProcess, line: Str) -> Text {
-  expect process.wait_for_exit(1m) is none
-  process.type_text("{line}\n")
-  screen(process)[21].trim()
 }
 
 test "a key that's pressed during the match spoils neither the hint nor the guess" with scenarios {
@@ -538,7 +547,7 @@ test "a key that's pressed during the match spoils neither the hint nor the gues
 test "lines that are typed during the match answer nothing, though piped ones do" with scenarios {
   with_program(() => {
     process = fidget("owl\n\n")
-    expect screen(process)[21].contains("What are they drawing?")
+    expect caption(process).contains("What are they drawing?")
     expect answer(process, "walrus").contains("You guessed it!")
 
     from_pipe = start_command("--speed 20", piped_input: "owl\n\n".bytes, has_terminal: true)
@@ -550,20 +559,18 @@ test "lines that are typed during the match answer nothing, though piped ones do
 test "keys that are pressed during the flood or the replay don't answer the menu" with scenarios {
   with_program(() => {
     process = fidget("")
-    for (line, stray, caption) in [
+    for (line, stray, remark) in [
       ("walrus", "\nx", "You guessed it!"),
       ("r", "x", "The umpire has asked to keep the tape."),
     ] {
-      expect process.wait_for_exit(1m) is none
-      process.type_text("{line}\n")
+      type_line(process, line)
       expect process.wait_for_exit(200ms) is none
-      expect not process.terminal_output().contains(caption)
+      expect not process.terminal_output().contains(remark)
       process.type_text(stray)
-      expect screen(process)[21].contains(caption)
+      expect caption(process).contains(remark)
     }
 
-    process.type_text("q\n")
-    expect process.wait_for_exit(1s) == 0
+    quit(process)
   })
 }
 
@@ -605,7 +612,7 @@ test "nothing that's typed while anything is playing answers the question or the
       }
 
       // It's still waiting at its first prompt a minute later, and the line gets the usual answer.
-      expect screen(process)[21].contains(prompt)
+      expect caption(process).contains(prompt)
       expect process.terminal_output()[seen..].count("Type ") == 1
       process.type_text("{line}\n")
       _ = process.wait_for_exit(10ms)
@@ -633,7 +640,7 @@ test "Ctrl-C stops the program even while a long paste is being thrown away" wit
 test "a hill's old ticket plays a hill with no knob on it" with scenarios {
   with_program(() => {
     code = "qee3wmddqn34yb76ajcahvmgt4zhuacz3aq3svegq7nu4rnvpjtzfjst3widq6ywcwsocrohdpbxhxy"
-    stills = printed("--ticket {code}", "").split_text("\n\n").list()
+    stills = frames_in(printed("--ticket {code}"), :pipe)
     flood = stills.first_where(still => still.contains("for you: HILL")) else panic("it tells")
     dots = dots_in(flood)
 
@@ -650,7 +657,7 @@ test "an old ticket still plays in ten ends, though its mended curve needs more"
   zigzag = "name zigzag\n{zigzag_curve(54)}"
   code = Ticket { seed: 1, subject: :drawing(Drawing(zigzag)) }.code()
   with_program(() => {
-    output = printed("--ticket {code}", "")
+    output = printed("--ticket {code}")
     expect output.contains("It is a drawing for you: ZIGZAG") and not output.contains("End 11:")
 
     // The limit for a new drawing is what it was.
@@ -661,8 +668,8 @@ test "an old ticket still plays in ten ends, though its mended curve needs more"
 test "a ticket plays the same with a space, a tab or a line break in it" with scenarios {
   with_program(() => {
     gap = each(" ", "\t", "\r\n")
-    output = printed("--ticket '{sent_ticket[..14]}{gap}{sent_ticket[14..]}'", "")
-    expect output == printed("--ticket {sent_ticket}", "") and output.contains("you: PUB AT 8?")
+    output = printed("--ticket '{sent_ticket[..14]}{gap}{sent_ticket[14..]}'")
+    expect output == printed("--ticket {sent_ticket}") and output.contains("you: PUB AT 8?")
   })
 }
 
@@ -670,7 +677,7 @@ test "a folded ticket plays, unless a line is missing or it's all spaces" with s
   with_program(() => {
     code = Text(run_drawing(boat, "--make-ticket").stdout.trim())
     lines = code.bytes.chunks(72).map(line => line.utf8_lossy())
-    expect printed("--ticket '{lines.join("\n")}'", "") == printed("--ticket {code}", "")
+    expect printed("--ticket '{lines.join("\n")}'") == printed("--ticket {code}")
 
     for lost in 0..lines.size {
       rest = lines[..lost] + lines[lost + 1..]
@@ -696,9 +703,9 @@ test "no still points out a line that it doesn't show, though a clue is repeated
     patch = "name t\ncircle 100,50 50\n" + "clue line 0,0 3,0\n".repeat(30)
     run = run_drawing(patch, "--seed {each(1..=20)}")
     expect run.exit_code == 0
-    for still in run.stdout.split_text("\n\n") {
+    for still in frames_in(run.stdout, :pipe) {
       if still.contains("a white line") or still.contains("a curve there") {
-        expect dots_in(still).size > 0
+        expect not dots_in(still).is_empty()
       }
     }
   })
@@ -712,7 +719,7 @@ test "a terminal that's a column or a row too small gets stills, and one note" w
     expect process.wait_for_exit(1m) == 0
     expect process.stderr()
       == "stones: an animation needs 80 columns and 24 rows, so here are stills\n"
-    expect not process.terminal_output().contains("\u{1b}[H")
+    expect not process.terminal_output().contains(to_top_left)
     expect process.terminal_output().contains("portrait of the umpire as a walrus")
   })
 }
@@ -725,7 +732,7 @@ test "NO_COLOR keeps the animation, and a dumb terminal gets stills with no note
     expect process.wait_for_exit(1m) == 0
 
     output = process.terminal_output()
-    expect output.contains("\u{1b}[H") == is_animated
+    expect output.contains(to_top_left) == is_animated
     expect ["\u{1b}[38;", "\u{1b}[48;"].all(color => output.contains(color) == has_color)
     expect output.contains("as a walrus") and process.stderr() == ""
   })
@@ -774,9 +781,7 @@ test "the menu carries on from a ticket's seed" with scenarios {
 
 test "a refusal doesn't repeat a character that isn't safe to print" with scenarios {
   with_program(() => {
-    expect run_command("-m 'a\u{1b}b'") == CommandResult {
-      exit_code: 2,
-      stderr: "stones: the stones can't draw that character. Try A-Z, 0-9 and . , ! ? ' - : &\n",
-    }
+    expect run_command("-m 'a\u{1b}b'")
+      == refusal("the stones can't draw that character. Try A-Z, 0-9 and . , ! ? ' - : &")
   })
 }
