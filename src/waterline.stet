@@ -31,10 +31,11 @@ pub fn highest_safe_level(wax: [Sample], measure: Measure) -> Level {
   claim is_safe_level(wax, result)
 
   most_shown = wax.size * measure.shown / measure.out_of
-  most_given_away = wax.count(sample => sample.is_giveaway) / giveaways_per_shown
+  giveaways = wax.filter(sample => sample.is_giveaway)
+  most_given_away = giveaways.size / giveaways_per_shown
   for level in reverse 1..max_level {
     shown = wax.count(sample => sample.height < level)
-    given_away = wax.count(sample => sample.height < level and sample.is_giveaway)
+    given_away = giveaways.count(sample => sample.height < level)
     if shown <= most_shown and given_away <= most_given_away { return level }
   }
 
